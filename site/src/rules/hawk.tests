@@ -1,0 +1,49 @@
+import ./hillside { made_up }
+
+fn sight_on(hillside: Hillside, white: Int) -> Sight {
+  look(Coat.with_white(white), hillside, hillside.round[0], 100)
+}
+
+fn glare_on_snow(shelter: Shelter, white: Int) -> Int {
+  sight_on(made_up(shelter, _ => 50), white).glare()
+}
+
+fn glare_on_earth(shelter: Shelter, white: Int) -> Int {
+  sight_on(made_up(shelter, _ => 150), white).glare()
+}
+
+test "a coat of the wrong color stands out wherever the shelter leaves it showing" {
+  expect Shelter.all.map(shelter => glare_on_snow(shelter, 0)) == [12, 23, 22, 21, 17, 19]
+  expect Shelter.all.map(shelter => glare_on_earth(shelter, 40)) == [12, 23, 22, 21, 17, 19]
+  expect Shelter.all.all(shelter => glare_on_snow(shelter, 40) + glare_on_earth(shelter, 0) == 0)
+}
+
+test "a half-changed coat is perfect both on the snowy top and at the bare foot of the hill" {
+  expect glare_on_snow(:boulder, 20) == 0 and glare_on_earth(:bracken, 20) == 0
+}
+
+test "each patch is compared with the ground on its own side" {
+  // There's snow in front of her, where her face is, and none behind her.
+  hillside = made_up(:juniper, spot => if spot.column >= 60 { 50 } else { 150 })
+  (nose, tail) = (10, 16)
+  expect sight_on(hillside, 0).stands_out(nose) and not sight_on(hillside, 0).stands_out(tail)
+  expect sight_on(hillside, 40).stands_out(tail) and not sight_on(hillside, 40).stands_out(nose)
+}
+
+test "two spots of a patch's color hide it, and one doesn't" {
+  // The spot nearest to her nose is the seventh.
+  nose = 10
+  expect blends_in(nose, true, List.filled_by(ring_size, i => i == 4 or i == 8))
+  expect not blends_in(nose, true, List.filled_by(ring_size, i => i == 3 or i == 6 or i == 9))
+}
+
+test "snow over the rest of the hill doesn't help a white hare on a bare spot" {
+  hillside = made_up(:grass, spot => {
+    if 51 <= spot.column <= 69 and 31 <= spot.row <= 49 { 150 } else { 50 }
+  })
+
+  expect sight_on(hillside, 40).glare() == 21
+}
+
+expect [3, 4, 9, 10].map(glare => verdict_for(glare))
+  == [:unseen, :second_look, :second_look, :chase]

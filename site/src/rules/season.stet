@@ -1,0 +1,52 @@
+// Everything about an autumn that the player can't change. It all comes from the seed.
+import random { Rng }
+import ./calendar { Day, Rest, Tick, end_of, rest_at }
+import ./coat { Coat }
+import ./forecast { Forecaster, Outlook }
+import ./hawk { Sight, look }
+import ./hillside { Hillside }
+import ./weather { Weather }
+
+pub const hawk_count = 16
+pub const highest_seed = 999_999
+
+pub type Seed = Int where 1 <= it <= highest_seed
+
+pub type Season {
+  pub readonly seed: Seed,
+  pub readonly hillside: Hillside,
+  pub readonly weather: Weather,
+  // A hawk passes as each of these rests ends. They're in order.
+  pub readonly hawk_rests: List<Rest>,
+  forecaster: Forecaster,
+}
+
+// `uses nothing` has the compiler check that this reads no clock, storage or outside randomness.
+pub fn Season.new(seed: Seed) -> Season uses nothing {
+  claim result.seed == seed
+
+  var rng = random.new(seed)
+  Season {
+    seed,
+    hillside: Hillside.roll(edit rng),
+    weather: Weather.roll(edit rng),
+    hawk_rests: roll_hawk_rests(edit rng),
+    forecaster: Forecaster.roll(edit rng),
+  }
+}
+
+// The first day and a half is free of hawks. After that there's one about every fourth rest.
+fn roll_hawk_rests(edit rng: Rng) -> List<Rest> {
+  List.filled_by(hawk_count, i => Rest(4 + 4 * i + rng.below(3)))
+}
+
+pub fn Season.has_hawk_at(self, tick: Tick) -> Bool {
+  tick == end_of(rest_at(tick)) and @hawk_rests.has(rest_at(tick))
+}
+
+// What a hawk would see at this tick, if the hare wore this coat.
+pub fn Season.sight_at(self, tick: Tick, coat: Coat) -> Sight {
+  look(coat, @hillside, @hillside.place_for(rest_at(tick)), @weather.depth_at(tick))
+}
+
+pub fn Season.forecast(self, today: Day) -> List<Outlook> { @forecaster.forecast(@weather, today) }

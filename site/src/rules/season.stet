@@ -5,6 +5,7 @@ import ./coat { Coat }
 import ./forecast { Forecaster, Outlook }
 import ./hawk { Sight, look }
 import ./hillside { Hillside }
+import ./hindsight
 import ./weather { Weather }
 
 pub const hawk_count = 16
@@ -25,7 +26,16 @@ pub type Season {
 pub fn Season.new(seed: Seed) -> Season uses nothing {
   claim result.seed == seed
 
+  // Seasons are drawn until one is fair, in that some molt gets past every hawk without a chase.
+  // About half of them are.
   var rng = random.new(seed)
+  loop {
+    season = roll(seed, edit rng)
+    if hindsight.safest_plan(season).risk.chases == 0 { return season }
+  }
+}
+
+fn roll(seed: Seed, edit rng: Rng) -> Season {
   Season {
     seed,
     hillside: Hillside.roll(edit rng),

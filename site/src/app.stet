@@ -1,21 +1,66 @@
-import browser
-import ./art/scene { Scenery }
-import ./rules/season { Season }
+// The Changing Coat, a game about when a hare should turn white.
+import icons { Icon }
+import ./play
+import ./rules/calendar { date, day_count, time_of }
+import ./views/cards
+import ./views/molt { MoltBar }
+import ./views/stage { Hill }
 
-fn paint(canvas: HTMLCanvasElement) {
-  pen = canvas.get_context("2d") else return
-  season = Season(1)
-  Scenery(season).draw(pen, season, 120)
+// During play, Space molts wherever the focus is. Enter still presses the other buttons.
+fn press(event: KeyEvent) {
+  if event.ctrl or event.meta or event.alt or event.in_text_field { return }
+  match event.key {
+    " " if play.phase == :playing => {
+      event.prevent_default()
+      if not event.repeat { play.hold(:key(" ")) }
+    }
+    "p" | "P" if not event.repeat => if play.phase == :paused {
+      play.resume()
+    } else {
+      play.pause()
+    }
+    else => {}
+  }
+}
+
+fn let_go(event: KeyEvent) {
+  if event.key == " " and play.phase == :playing { event.prevent_default() }
+  play.release(:key(event.key))
 }
 
 view Page() {
-  <main>
-    <canvas
-      width="1200"
-      height="700"
-      role="img"
-      aria-label="The hillside"
-      on.mount={paint(element)}
-    ></canvas>
+  <main class="game dark" on.keydown={press(event)} on.keyup={let_go(event)}>
+    <TopBar/>
+    <div class="stage">
+      <Hill/>
+      match play.phase {
+        :ready => <cards.Welcome/>
+        :paused => <cards.Paused/>
+        else => {}
+      }
+    </div>
+    <MoltBar/>
   </main>
+}
+
+view TopBar() {
+  live day = play.autumn.day()
+
+  <header>
+    <h1>"The Changing Coat"</h1>
+    <p class="date">
+      <strong id="date">"{date(@day)}, {time_of(play.autumn.rest()).name}"</strong>
+      <small id="days-left">"{(day_count - @day).with_noun("day", "days")} to winter"</small>
+    </p>
+    <div class="tools">
+      <button
+        class="ghost icon"
+        aria-label="Pause"
+        disabled={play.phase != :playing}
+        on.click={play.pause()}
+      >
+        <Icon name={icons.pause}/>
+      </button>
+    </div>
+  </header>
 }

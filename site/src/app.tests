@@ -1,5 +1,85 @@
-import test_tabs { open_tab, role }
+import test_tabs { css, open_tab, wait }
+import ./helpers { begun, text_of, white_count }
 
-test "the page shows the hillside" with test_tabs {
-  expect open_tab("/").is_visible(role(:img, "The hillside"))
+with test_tabs
+
+test "the clock waits for the player, and then goes through the days" {
+  tab = open_tab("/")
+  tab.set_frame_rate(4)
+  wait(3s)
+  expect text_of(tab, "#date") == "1 November, morning" and tab.is_disabled("Hold to molt")
+  tab.click("Begin the autumn")
+  wait(3s)
+  expect text_of(tab, "#date") == "1 November, noon"
+  wait(5s)
+  expect text_of(tab, "#date") == "2 November, morning"
+  expect text_of(tab, "#days-left") == "23 days to winter" and white_count(tab) == 0
+}
+
+test "she molts while Space or Enter is held, and stops when it's let go" {
+  tab = begun()
+  key = each("space", "enter")
+  wait(1s)
+  tab.key_down(key)
+  wait(2s)
+  tab.key_up(key)
+  expect white_count(tab) == 5 and tab.count(css(".meter .white")) == 5
+  wait(2s)
+  expect white_count(tab) == 5 and text_of(tab, ".meter .turning") == "ears"
+}
+
+test "a press that's let go outside the button still ends" {
+  tab = begun()
+  wait(1s)
+  tab.point_at("Hold to molt", 20.0, 20.0)
+  tab.pointer_down()
+  wait(2s)
+  tab.point_at(css("h1"), 5.0, 5.0)
+  tab.pointer_up()
+  wait(2s)
+  expect white_count(tab) == 5
+}
+
+test "with both a finger and a key down, she molts at the same pace until both are up" {
+  tab = begun()
+  wait(1s)
+  tab.finger_down("Hold to molt", 20.0, 20.0)
+  tab.key_down("space")
+  wait(2s)
+  tab.finger_up()
+  wait(2s)
+  tab.key_up("space")
+  wait(1s)
+  expect white_count(tab) == 10
+}
+
+test "pausing stops the clock, and a key that was down doesn't molt afterward" {
+  tab = begun()
+  wait(1s)
+  tab.key_down("space")
+  wait(1s)
+  tab.press("p")
+  wait(10s)
+  expect text_of(tab, "#date") == "1 November, morning" and white_count(tab) == 2
+  tab.click("Resume")
+  tab.key_repeat("space")
+  wait(2s)
+  expect text_of(tab, "#date") == "1 November, noon" and white_count(tab) == 2
+}
+
+test "leaving the tab pauses the game" {
+  tab = begun()
+  tab.hide()
+  tab.show()
+  expect tab.is_visible("Paused")
+}
+
+test "Space molts, and doesn't press another button that has the focus" {
+  tab = begun()
+  wait(1s)
+  tab.focus("Pause")
+  tab.key_down("space")
+  wait(2s)
+  tab.key_up("space")
+  expect white_count(tab) == 5 and not tab.is_visible("Paused")
 }

@@ -1,0 +1,87 @@
+// The autumn that's being played, and the clock that moves it on.
+import ./art/scene { Scenery }
+import ./rules/autumn { Autumn }
+import ./rules/coat { ticks_per_patch }
+
+const ticks_per_second = 20.0
+
+// Once she's all white there's nothing left to decide, so the days go by faster.
+const hurry = 2.5
+
+pub type Phase = ready | playing | paused | over
+
+pub var autumn = Autumn(1)
+pub var scenery = Scenery(@autumn.season)
+pub var phase = Phase.ready
+
+// How far the clock has got toward the next tick.
+pub var part_tick = 0.0
+
+// What's holding the button down. She molts until they've all let go.
+pub type Holder = pointer(Int) | key(Text)
+var holders = Set<Holder>()
+
+// The ticks of molting that are left from a click that can't be held.
+var ticks_owed = 0
+
+pub live is_held = not @holders.is_empty() or @ticks_owed > 0
+
+pub fn hold(holder: Holder) {
+  if @phase == :playing { @holders.add(holder) }
+}
+
+pub fn release(holder: Holder) { _ = @holders.swap_remove(holder) }
+
+pub fn molt_one_patch() {
+  if @phase == :playing { @ticks_owed += ticks_per_patch }
+}
+
+// The molt can't be undone, so a press never lasts from one phase into another.
+fn enter(next: Phase) {
+  @phase = next
+  @holders = Set<Holder>()
+  @ticks_owed = 0
+}
+
+pub fn resume() {
+  if @phase is :ready | :paused { enter(:playing) }
+}
+
+pub fn pause() {
+  if @phase == :playing { enter(:paused) }
+}
+
+// A key that's let go in another window is never reported.
+task pause_when_left {
+  loop {
+    await Window.wait_for(["blur"])
+    pause()
+  }
+}
+
+task keep_time {
+  run while @phase == :playing
+
+  var last_frame = await Window.next_frame()
+  loop {
+    now = await Window.next_frame()
+
+    // A hidden tab gets no frames, so a long gap counts as a short one.
+    advance(min(now - last_frame, 250.0) / 1000.0)
+    last_frame = now
+  }
+}
+
+fn advance(seconds: F64) {
+  @part_tick += seconds * ticks_per_second * (if @autumn.coat.is_all_white() { hurry } else { 1.0 })
+  while @part_tick >= 1.0 and not @autumn.is_over() {
+    @part_tick -= 1.0
+    @autumn.step(@is_held)
+    @ticks_owed = max(@ticks_owed - 1, 0)
+  }
+
+  if @autumn.is_over() {
+    @part_tick = 0.0
+    enter(:over)
+  }
+}

@@ -1,0 +1,27 @@
+// The cards that lie over the hillside while the clock is stopped.
+import ../play
+import ../rules/calendar { day_count }
+
+fn go_on() {
+  play.resume()
+  Window.focus("hold")
+}
+
+pub view Welcome() {
+  <div class="notice">
+    <h2>"When should a hare turn white?"</h2>
+    <p>
+      "Snow will come and go for {day_count} days, and hawks look for fur that doesn't match the ground. "
+      "Hold the button to whiten her, a patch at a time. "
+      <strong>"No patch can turn brown again."</strong>
+    </p>
+    <button class="primary" autofocus on.click={go_on()}>"Begin the autumn"</button>
+  </div>
+}
+
+pub view Paused() {
+  <div class="notice paused">
+    <h2>"Paused"</h2>
+    <button class="primary" autofocus on.click={go_on()}>"Resume"</button>
+  </div>
+}

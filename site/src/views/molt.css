@@ -1,0 +1,56 @@
+.molt {
+  grid-area: molt;
+  display: grid;
+  grid-template-columns: auto minmax(0, 1fr) 14.5rem;
+  align-items: center;
+  gap: 1.1rem;
+  padding: 0.6rem 0.8rem;
+  border-radius: var(--radius);
+  background: var(--panel);
+}
+
+canvas { width: 6.4rem; height: auto; }
+.progress { display: grid; gap: 0.4rem; color: var(--faint); }
+.progress strong { color: var(--ink); font: 600 1.2rem var(--font-heading); }
+
+.meter { display: flex; gap: 5px; margin: 0; padding: 0; list-style: none; font-size: 0.78rem; }
+.meter li { flex-basis: 0; min-width: 0; margin: 0; text-align: center; }
+.meter li.turning { color: var(--gold); }
+.meter span { display: flex; gap: 1px; overflow: hidden; margin-bottom: 2px; border-radius: 5px; }
+.meter i { flex: 1; height: 0.95rem; background: var(--fur); transition: background 0.2s; }
+.meter i.white { background: var(--snow); }
+
+button {
+  display: grid;
+  place-content: center;
+  gap: 0.15rem;
+  height: 4.4rem;
+  border-radius: 14px;
+  background: var(--gold);
+  box-shadow: 0 4px 0 #9c7233;
+  color: #241a0c;
+  text-align: center;
+  touch-action: none;
+  user-select: none;
+  -webkit-user-select: none;
+  transition: background 0.15s, box-shadow 0.15s, translate 0.1s;
+}
+
+button strong { font: 700 1.35rem var(--font-heading); }
+button small { color: inherit; font-size: 0.82rem; }
+button.held { background: var(--snow); box-shadow: 0 0 22px #dbe8ff88; translate: 0 4px; }
+button:disabled { opacity: 0.45; }
+button[aria-disabled="true"] { background: var(--rule); box-shadow: none; color: var(--ink); opacity: 1; }
+
+kbd {
+  margin-left: 0.5rem;
+  padding: 0 0.35rem;
+  border: 1px solid #241a0c66;
+  background: none;
+  box-shadow: none;
+  color: inherit;
+}
+
+@media (hover: none) {
+  kbd { display: none; }
+}

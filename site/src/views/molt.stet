@@ -1,0 +1,92 @@
+// The one control that changes the coat, and a picture and a meter of how far that has got.
+import browser
+import ../play
+import ../rules/body { Part, patch_count, patches }
+import ../rules/coat { Coat }
+
+pub view MoltBar() {
+  live coat = play.autumn.coat
+
+  <section class="molt" aria-label="Her coat">
+    <Portrait coat={@coat}/>
+    <div class="progress">
+      <p>
+        <strong id="white-count">"{@coat.white_count()} of {patch_count}"</strong>" patches white"
+      </p>
+      <Meter coat={@coat}/>
+    </div>
+    <HoldButton/>
+  </section>
+}
+
+view Portrait(coat: Coat) {
+  var canvas: HTMLCanvasElement? = none
+
+  task paint {
+    restart on @canvas, coat
+
+    pen = @canvas?.get_context("2d") else return
+    pen.reset()
+    pen.set_transform(1.7, 0, 0, 1.7, 122, 132)
+    play.scenery.hare.draw(pen, coat)
+  }
+
+  <canvas
+    id="portrait"
+    width="260"
+    height="204"
+    aria-hidden="true"
+    on.mount={@canvas = element}
+  ></canvas>
+}
+
+view Meter(coat: Coat) {
+  <ol class="meter" aria-hidden="true">
+    for part in Part.all {
+      <li style.flex-grow={part.size()} class.turning={coat.turning_part() == part}>
+        <span>
+          for i, patch in patches key i {
+            if patch.part == part { <i class.white={coat.is_white(i)}></i> }
+          }
+        </span>
+        {part.name}
+      </li>
+    }
+  </ol>
+}
+
+view HoldButton() {
+  live turning = play.autumn.coat.turning_part()
+
+  <button
+    id="hold"
+    class="plain"
+    class.held={play.is_held and @turning is not none}
+    aria-label="Hold to molt"
+    disabled={play.phase != :playing}
+    aria-disabled={@turning is none}
+    on.pointerdown={if event.button == 0 { play.hold(:pointer(event.id)) }}
+    // With a handler for moves, the button still hears of a release that happens outside it.
+    on.pointermove={}
+    on.pointerup={play.release(:pointer(event.id))}
+    on.pointercancel={play.release(:pointer(event.id))}
+    on.contextmenu={event.prevent_default()}
+    on.keydown={
+      if event.key != "Enter" { return }
+      event.prevent_default()
+      if not event.repeat { play.hold(:key(event.key)) }
+    }
+    // A screen reader or voice control sends a click with no press behind it.
+    on.click={if event.click_count == 0 { play.molt_one_patch() }}
+  >
+    if @turning is some(part) {
+      <strong>"Hold to molt"</strong>
+      <small>
+        "{if play.is_held { "Whitening" } else { "Next:" }} her {part.name}"<kbd>"Space"</kbd>
+      </small>
+    } else {
+      <strong>"White until spring"</strong>
+      <small>"The days hurry by"</small>
+    }
+  </button>
+}

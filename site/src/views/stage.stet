@@ -1,0 +1,49 @@
+// The canvas that shows the hillside.
+import browser
+import ../art/land
+import ../art/scene { Frame }
+import ../art/sketch { Pen }
+import ../play
+
+// Gives the canvas a pixel for each of the screen's, and fits the hill to its width. Any height
+// that's left over is sky.
+fn fit(canvas: HTMLCanvasElement, pen: Pen) {
+  density = min(window.device_pixel_ratio, 2.0)
+  width = (F64(canvas.client_width) * density).round().to_int_clamped(1, 4096)
+  height = (F64(canvas.client_height) * density).round().to_int_clamped(1, 4096)
+  if canvas.width != width { canvas.width = width }
+  if canvas.height != height { canvas.height = height }
+
+  scale = F64(width) / land.width
+  pen.set_transform(scale, 0, 0, scale, 0, F64(height) - land.height * scale)
+}
+
+fn animate(canvas: HTMLCanvasElement) {
+  pen = canvas.get_context("2d") else return
+
+  // Tracing the snow is slow, so it's done only when the snow has changed.
+  var traced = (0, 0), snow = Path2D()
+  loop {
+    seconds = await Window.next_frame() / 1000.0
+    (season, depth) = (play.autumn.season, play.autumn.snow_depth())
+    if traced != (season.seed, depth) {
+      traced = (season.seed, depth)
+      snow = land.snow_shape(season.hillside, depth)
+    }
+
+    fit(canvas, pen)
+    now = F64(play.autumn.tick) + play.part_tick
+    play.scenery.draw(pen, play.autumn, Frame { now, seconds, snow })
+  }
+}
+
+pub view Hill() {
+  live place = play.autumn.season.hillside.place_for(play.autumn.rest())
+
+  <canvas
+    id="hill"
+    role="img"
+    aria-label="The hillside, with the hare {@place.shelter.place}"
+    on.mount={await animate(element)}
+  ></canvas>
+}

@@ -4,6 +4,7 @@
 
 :root {
   --font-heading: "Iowan Old Style", "Palatino Linotype", Palatino, Georgia, "Liberation Serif", serif;
+  --font-size: 15px;
   --radius: 12px;
   --night: #171d26;
   --panel: #212936;
@@ -20,7 +21,8 @@
 }
 
 body { background: var(--night); color: var(--ink); }
-h1, h2, h3 { font-weight: 600; letter-spacing: 0; }
+h1, h2, h3, p { margin: 0; }
+h1, h2, h3 { font-family: var(--font-heading); font-weight: 600; letter-spacing: 0; }
 small { color: var(--faint); }
 
 /* The game fills the window, with the hill as large as its shape allows. */

@@ -2,6 +2,7 @@
 import browser
 import random
 import ../rules/autumn { Autumn }
+import ../rules/calendar { last_tick }
 import ../rules/coat { Coat }
 import ../rules/hillside { Hillside, Place, Spot }
 import ../rules/season { Season }
@@ -12,31 +13,42 @@ import ./motion { Stride }
 import ./point { at }
 import ./shelters { Cover }
 import ./sketch { Pen, Sketch, add_oval, fill }
+import ./sky { Sky }
+import ./trees { Trees }
 
 // The drawings for one season. The covers are in the order of the hare's round.
-pub data Scenery { land: Land, covers: List<Cover>, hare: Hare }
+pub data Scenery { sky: Sky, land: Land, trees: Trees, covers: List<Cover>, hare: Hare }
 
 pub fn Scenery.new(season: Season) -> Scenery {
   var rng = random.stream(season.seed, 1)
+  hill = Land(season.hillside, edit rng)
   Scenery {
-    land: Land(season.hillside, edit rng),
+    sky: Sky(edit rng),
+    land: hill,
+    trees: Trees(season.hillside, hill, edit rng),
     covers: season.hillside.round.map(place => Cover(place.shelter, edit rng)),
     hare: Hare(),
   }
 }
 
 // `now` is the game's time in ticks. `seconds` runs on while the game waits, to keep things alive.
-pub data Frame { now: F64, seconds: F64, snow: Path2D }
+// `top` is the y of the canvas's top edge.
+pub data Frame { now: F64, seconds: F64, top: F64, snow: Path2D }
 
 pub fn Scenery.draw(self, pen: Pen, autumn: Autumn, frame: Frame) {
   (hillside, depth) = (autumn.season.hillside, autumn.snow_depth())
   stride = motion.hare_at(hillside, frame.now)
+  light = sky.light_at(autumn.season.weather, frame.now)
+  @sky.draw(pen, light, frame.top, frame.seconds)
   @land.draw(pen, frame.snow)
+  @trees.draw(pen, frame.now / F64(last_tick), light.snow_cover)
   for i, place in hillside.round { draw_at(pen, place, @covers[i].behind, 0.0) }
   @draw_hare(pen, autumn.coat, stride, frame.seconds)
   for i, place in hillside.round {
     draw_at(pen, place, @covers[i].in_front, snowiness_at(hillside, place, depth))
   }
+
+  @sky.draw_snowfall(pen, light, frame.top, frame.seconds)
 }
 
 fn draw_at(pen: Pen, place: Place, sketch: Sketch, snowiness: F64) {

@@ -7,7 +7,7 @@ pub type Pen = CanvasRenderingContext2D
 
 pub const snow_white = "#f6f8fb"
 
-type Ink = fill(Text) | line(color: Text, width: F64) | snow
+type Ink = fill(Text) | line(color: Text, width: F64) | snow(Text)
 data Layer { path: Path2D, ink: Ink }
 
 pub type Sketch { layers: List<Layer> }
@@ -17,7 +17,7 @@ pub fn Sketch.new() -> Sketch { Sketch { layers: [] } }
 // Each of these puts an empty layer on top, and returns its path for the caller to add shapes to.
 pub fn Sketch.fill(edit self, color: Str) -> Path2D { @add(:fill(color)) }
 pub fn Sketch.line(edit self, color: Str, width: F64) -> Path2D { @add(:line(color, width)) }
-pub fn Sketch.snow(edit self) -> Path2D { @add(:snow) }
+pub fn Sketch.snow(edit self, color: Str = snow_white) -> Path2D { @add(:snow(color)) }
 
 fn Sketch.add(edit self, ink: Ink) -> Path2D {
   path = Path2D()
@@ -32,7 +32,12 @@ pub fn Sketch.draw(self, pen: Pen, snowiness: F64 = 0.0) {
     match layer.ink {
       :fill(color) => fill(pen, layer.path, color)
       :line(color, width) => stroke(pen, layer.path, color, width)
-      :snow => if snowiness > 0.0 { fill(pen, layer.path, "rgb(246 248 251 / {snowiness})") }
+      :snow(color) => {
+        pen.save()
+        pen.global_alpha = pen.global_alpha * snowiness
+        fill(pen, layer.path, color)
+        pen.restore()
+      }
     }
   }
 }

@@ -6,8 +6,8 @@ import ../art/sketch { Pen }
 import ../play
 
 // Gives the canvas a pixel for each of the screen's, and fits the hill to its width. Any height
-// that's left over is sky.
-fn fit(canvas: HTMLCanvasElement, pen: Pen) {
+// that's left over is sky. Returns the y of the top edge, in the hill's units.
+fn fit(canvas: HTMLCanvasElement, pen: Pen) -> F64 {
   density = min(window.device_pixel_ratio, 2.0)
   width = (F64(canvas.client_width) * density).round().to_int_clamped(1, 4096)
   height = (F64(canvas.client_height) * density).round().to_int_clamped(1, 4096)
@@ -16,6 +16,7 @@ fn fit(canvas: HTMLCanvasElement, pen: Pen) {
 
   scale = F64(width) / land.width
   pen.set_transform(scale, 0, 0, scale, 0, F64(height) - land.height * scale)
+  land.height - F64(height) / scale
 }
 
 fn animate(canvas: HTMLCanvasElement) {
@@ -31,9 +32,9 @@ fn animate(canvas: HTMLCanvasElement) {
       snow = land.snow_shape(season.hillside, depth)
     }
 
-    fit(canvas, pen)
+    top = fit(canvas, pen)
     now = F64(play.autumn.tick) + play.part_tick
-    play.scenery.draw(pen, play.autumn, Frame { now, seconds, snow })
+    play.scenery.draw(pen, play.autumn, Frame { now, seconds, top, snow })
   }
 }
 

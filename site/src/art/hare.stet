@@ -66,6 +66,7 @@ fn make_piece(limb: Limb, edit rng: Rng) -> Piece {
   }
 
   add_markings(edit markings, limb)
+  markings.flatten(at(-70.0, -76.0), at(142.0, 116.0), 3.0)
   Piece { limb, outline: Path2D(outline_of(limb)), tufts, markings, features: features_of(limb) }
 }
 

@@ -4,6 +4,7 @@ import random { Rng }
 import ../rules/hillside { Hillside, Place, columns, rows, spacing }
 import ../rules/noise { Noise }
 import ../rules/weather { Depth }
+import ./picture { Picture }
 import ./point { Point, at, between, scatter }
 import ./sketch { Pen, Sketch, add_blade, add_blob, add_oval, add_polygon, fill, snow_white, up }
 import ./snowline
@@ -15,26 +16,32 @@ pub fn middle_of(place: Place) -> Point {
   at(F64(place.column * spacing), F64(place.row * spacing))
 }
 
-pub type Land {
-  pub readonly outline: List<Point>,
-  shape: Path2D,
-  turf: Sketch,
-  // These show on top of the snow.
-  stalks: Sketch,
-  drifts: Sketch,
-}
+// The hill is painted twice, bare and under snow, and the snow's outline picks between the two.
+pub type Land { pub readonly outline: List<Point>, shape: Path2D, bare: Picture, snowy: Picture }
 
 pub fn Land.new(hillside: Hillside, edit rng: Rng) -> Land {
   outline = roll_outline(hillside, edit rng)
   shape = Path2D()
   add_polygon(shape, outline)
+  stalks = sketch_stalks(outline, edit rng)
   Land {
     outline,
     shape,
-    turf: sketch_turf(outline, edit rng),
-    stalks: sketch_stalks(outline, edit rng),
-    drifts: sketch_drifts(outline, edit rng),
+    bare: paint_hill(shape, "#a3824f", "#77522e", [sketch_turf(outline, edit rng), copy stalks]),
+    snowy: paint_hill(shape, snow_white, snow_white, [sketch_drifts(outline, edit rng), stalks]),
   }
+}
+
+fn paint_hill(shape: Path2D, top_color: Str, foot_color: Str, sketches: [Sketch]) -> Picture {
+  Picture(at(0.0, 150.0), at(width, height - 150.0), 2.0, pen => {
+    ground = pen.create_linear_gradient(0, 170, 0, height)
+    ground.add_color_stop(0, top_color)
+    ground.add_color_stop(1, foot_color)
+    pen.clip(shape, :nonzero)
+    pen.fill_style = ground
+    pen.fill_rect(0, 0, width, height)
+    for layer in sketches { layer.draw(pen) }
+  })
 }
 
 // The summit stands over the highest resting place.
@@ -112,27 +119,13 @@ pub fn snow_shape(hillside: Hillside, depth: Depth) -> Path2D {
 }
 
 pub fn Land.draw(self, pen: Pen, snow: Path2D) {
-  earth = pen.create_linear_gradient(0, 170, 0, height)
-  earth.add_color_stop(0, "#a3824f")
-  earth.add_color_stop(1, "#77522e")
+  @bare.draw(pen)
+
+  // A blue edge under the snow gives it some thickness.
   pen.save()
   pen.clip(@shape, :nonzero)
-  pen.fill_style = earth
-  pen.fill_rect(0, 0, width, height)
-  @turf.draw(pen)
-  @draw_snow(pen, snow)
-  @stalks.draw(pen)
-  pen.restore()
-}
-
-// A blue edge under the snow gives it some thickness.
-fn Land.draw_snow(self, pen: Pen, snow: Path2D) {
-  pen.save()
   pen.translate(0, 2.5)
   fill(pen, snow, "#aebbd2")
-  pen.translate(0, -2.5)
-  fill(pen, snow, snow_white)
-  pen.clip(snow, :nonzero)
-  @drifts.draw(pen)
   pen.restore()
+  @snowy.draw_within(pen, snow)
 }

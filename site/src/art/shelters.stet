@@ -45,7 +45,7 @@ pub fn Cover.new(shelter: Shelter, edit rng: Rng) -> Cover {
     behind.fill("#46301f").add_path(Path2D("M-5 -20H13L15 22L21 31H-13L-7 22Z"))
   }
 
-  in_front = match shelter {
+  var in_front = match shelter {
     :boulder => sketch_boulder(area, edit rng)
     :juniper => sketch_juniper(area, edit rng)
     :heather => sketch_heather(area, edit rng)
@@ -54,6 +54,7 @@ pub fn Cover.new(shelter: Shelter, edit rng: Rng) -> Cover {
     :spruce => sketch_spruce(area, edit rng)
   }
 
+  in_front.flatten(at(-100.0, -160.0), at(200.0, 220.0), 3.0)
   Cover { behind, in_front }
 }
 

@@ -1,6 +1,7 @@
 // A sketch is a stack of paths, each in one ink. It's built once, and is cheap to draw again.
 import browser
 import math { tau }
+import ./picture { Picture }
 import ./point { Point, at, toward }
 
 pub type Pen = CanvasRenderingContext2D
@@ -10,7 +11,7 @@ pub const snow_white = "#f6f8fb"
 type Ink = fill(Text) | line(color: Text, width: F64) | snow(Text)
 data Layer { path: Path2D, ink: Ink }
 
-pub type Sketch { layers: List<Layer> }
+pub type Sketch { flattened: Picture? = none, layers: List<Layer> }
 
 pub fn Sketch.new() -> Sketch { Sketch { layers: [] } }
 
@@ -25,14 +26,23 @@ fn Sketch.add(edit self, ink: Ink) -> Path2D {
   path
 }
 
+// Turns a busy sketch into a picture, apart from its snow, which has to be able to come and go.
+pub fn Sketch.flatten(edit self, corner: Point, size: Point, sharpness: F64) {
+  flattened = Picture(corner, size, sharpness, pen => @draw(pen))
+  @flattened = flattened
+  @layers.retain(layer => layer.ink is :snow(_))
+}
+
 // The layers of snow fade in as `snowiness` goes from 0 to 1.
 pub fn Sketch.draw(self, pen: Pen, snowiness: F64 = 0.0) {
+  if @flattened is some(flattened) { flattened.draw(pen) }
   pen.line_cap = :round
   for layer in @layers {
     match layer.ink {
       :fill(color) => fill(pen, layer.path, color)
       :line(color, width) => stroke(pen, layer.path, color, width)
       :snow(color) => {
+        if snowiness == 0.0 { continue }
         pen.save()
         pen.global_alpha = pen.global_alpha * snowiness
         fill(pen, layer.path, color)

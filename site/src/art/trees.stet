@@ -6,11 +6,22 @@ import ./land { Land }
 import ./point { Point, at, between, scatter, toward }
 import ./sketch { Pen, Sketch, add_line, add_oval, add_polygon, up }
 
-// The birches' leaves are in several lots, which fall one after another.
-pub type Trees { evergreens: Sketch, birches: Sketch, leaves: List<Sketch> }
+const leaf_colors: List<Text> = ["#b9772a", "#e9b949", "#d8962f", "#f3d06b"]
+
+// A birch's leaves fall one color at a time.
+data Birch { wood: Sketch, leaves: List<Sketch> }
+
+pub type Trees { evergreens: Sketch, birches: List<Birch> }
 
 pub fn Trees.new(hillside: Hillside, hill: Land, edit rng: Rng) -> Trees {
-  var evergreens = Sketch(), birches = Sketch(), twig_ends = List<Point>()
+  Trees {
+    evergreens: plant_firs(hillside, hill, edit rng),
+    birches: plant_birches(hillside, hill, edit rng),
+  }
+}
+
+fn plant_firs(hillside: Hillside, hill: Land, edit rng: Rng) -> Sketch {
+  var evergreens = Sketch()
   inks = FirInks {
     lit: evergreens.fill("#37594c"),
     shaded: evergreens.fill("#264239"),
@@ -25,19 +36,27 @@ pub fn Trees.new(hillside: Hillside, hill: Land, edit rng: Rng) -> Trees {
     }
   }
 
+  evergreens
+}
+
+fn plant_birches(hillside: Hillside, hill: Land, edit rng: Rng) -> List<Birch> {
   var planted = List<Point>()
   for foot in scatter(edit rng, hill.outline, 60) {
     is_crowded = planted.size == 5 or planted.any(other => (other - foot).length() < 170.0)
-    if is_crowded or not (370.0 < foot.y < 680.0 and is_clear(hillside, foot)) { continue }
-    planted.push(foot)
-    twig_ends.append(add_birch(edit birches, foot, foot.y * 0.2, edit rng))
+    if not is_crowded and 370.0 < foot.y < 680.0 and is_clear(hillside, foot) { planted.push(foot) }
   }
 
-  leaves = ["#b9772a", "#e9b949", "#d8962f", "#f3d06b"].map(color => {
-    sketch_leaves(twig_ends, color, edit rng)
-  })
+  planted.map(foot => Birch(foot, edit rng))
+}
 
-  Trees { evergreens, birches, leaves }
+fn Birch.new(foot: Point, edit rng: Rng) -> Birch {
+  var wood = Sketch()
+  twig_ends = add_birch(edit wood, foot, foot.y * 0.2, edit rng)
+  var leaves = leaf_colors.map(color => sketch_leaves(twig_ends, color, edit rng))
+  (corner, size) = (foot - at(65.0, 160.0), at(130.0, 170.0))
+  wood.flatten(corner, size, 2.0)
+  for edit lot in leaves { lot.flatten(corner, size, 2.0) }
+  Birch { wood, leaves }
 }
 
 fn is_clear(hillside: Hillside, foot: Point) -> Bool {
@@ -102,11 +121,13 @@ fn sketch_leaves(twig_ends: [Point], color: Str, edit rng: Rng) -> Sketch {
 // `lateness` goes from 0 to 1 over the autumn.
 pub fn Trees.draw(self, pen: Pen, lateness: F64, snowiness: F64) {
   @evergreens.draw(pen, snowiness: snowiness)
-  @birches.draw(pen)
-  for i, lot in @leaves {
-    pen.global_alpha = ((0.2 + 0.15 * F64(i) - lateness) * 12.0).clamp(0.0, 1.0)
-    lot.draw(pen)
-  }
+  for birch in @birches {
+    birch.wood.draw(pen)
+    for i, lot in birch.leaves {
+      pen.global_alpha = ((0.2 + 0.15 * F64(i) - lateness) * 12.0).clamp(0.0, 1.0)
+      lot.draw(pen)
+    }
 
-  pen.global_alpha = 1
+    pen.global_alpha = 1
+  }
 }

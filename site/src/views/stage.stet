@@ -20,7 +20,7 @@ fn fit(canvas: HTMLCanvasElement, pen: Pen) -> F64 {
 }
 
 fn animate(canvas: HTMLCanvasElement) {
-  pen = canvas.get_context("2d") else return
+  pen = canvas.get_context("2d", alpha: false) else return
 
   // Tracing the snow is slow, so it's done only when the snow has changed.
   var traced = (0, 0), snow = Path2D()

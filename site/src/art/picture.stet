@@ -1,0 +1,33 @@
+// A picture is painted once, off the screen. Copying one is far quicker than filling thousands of
+// blades and leaves again for every frame.
+import browser
+import ./point { Point }
+import ./sketch { Pen }
+
+pub type Picture { canvas: HTMLCanvasElement, corner: Point, size: Point, sharpness: F64 }
+
+// Keeps what `paint` draws in the box at `corner`, with `sharpness` pixels to a unit.
+pub fn Picture.new(corner: Point, size: Point, sharpness: F64, paint: fn(Pen)) -> Picture {
+  canvas = document.create_element("canvas")
+  canvas.width = size.x * sharpness
+  canvas.height = size.y * sharpness
+  if canvas.get_context("2d") is some(pen) {
+    pen.scale(sharpness, sharpness)
+    pen.translate(-corner.x, -corner.y)
+    paint(pen)
+  }
+
+  Picture { canvas, corner, size, sharpness }
+}
+
+pub fn Picture.draw(self, pen: Pen) {
+  pen.draw_image(@canvas, @corner.x, @corner.y, @size.x, @size.y)
+}
+
+// Draws just the part of the picture that's inside `shape`.
+pub fn Picture.draw_within(self, pen: Pen, shape: Path2D) {
+  pattern = pen.create_pattern(@canvas, "no-repeat") else return
+  pattern.set_transform(a: 1.0 / @sharpness, d: 1.0 / @sharpness, e: @corner.x, f: @corner.y)
+  pen.fill_style = pattern
+  pen.fill(shape, :nonzero)
+}

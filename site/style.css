@@ -49,7 +49,14 @@ small { color: var(--faint); }
 .date strong { min-width: 11.5rem; font: 600 1.1rem var(--font-heading); }
 .tools { display: flex; align-items: center; gap: 0.25rem; margin-left: auto; }
 
-.stage { grid-area: stage; position: relative; overflow: hidden; border-radius: var(--radius); }
+.stage {
+  grid-area: stage;
+  position: relative;
+  container-type: size;
+  overflow: hidden;
+  border-radius: var(--radius);
+}
+
 #hill { position: absolute; inset: 0; width: 100%; height: 100%; }
 
 .notice {
@@ -68,3 +75,33 @@ small { color: var(--faint); }
 
 .notice h2 { font-size: 1.5rem; line-height: 1.15; }
 .notice.paused { grid-auto-flow: column; align-items: center; gap: 1.25rem; padding: 0.7rem 1rem; }
+
+.escapes { display: flex; align-items: center; gap: 0.2rem; white-space: nowrap; }
+.escapes svg { color: var(--danger); fill: currentColor; transition: color 0.6s; }
+.escapes .spent svg { color: var(--rule); }
+.escapes span { display: flex; }
+.escapes small { margin-left: 0.35rem; }
+
+.outcome-unseen { --tone: var(--safe); }
+.outcome-second_look { --tone: var(--wary); }
+.outcome-escape, .outcome-caught { --tone: var(--danger); }
+
+/* A veil lies over the whole hillside. */
+.veil {
+  position: absolute;
+  inset: 0;
+  display: grid;
+  grid-template-columns: minmax(0, min(52rem, 165cqh));
+  place-content: safe center;
+  padding: clamp(0.6rem, 2vw, 1.75rem);
+  overflow: auto;
+  background: #10141bdd;
+}
+
+@media (prefers-reduced-motion: no-preference) {
+  .veil { animation: appear 0.35s ease-out; }
+  .veil canvas { animation: focus-in 0.5s ease-out; }
+}
+
+@keyframes appear { from { opacity: 0; } }
+@keyframes focus-in { from { scale: 0.55; } }

@@ -1,6 +1,7 @@
 // The Changing Coat, a game about when a hare should turn white.
 import icons { Icon }
 import ./play
+import ./rules/autumn { most_escapes }
 import ./rules/calendar { date, day_count, time_of }
 import ./views/cards
 import ./views/molt { MoltBar }
@@ -33,6 +34,7 @@ view Page() {
     <TopBar/>
     <div class="stage">
       <Hill/>
+      if play.pass_on_show is some(pass) { <cards.Overhead pass={pass}/> }
       match play.phase {
         :ready => <cards.Welcome/>
         :paused => <cards.Paused/>
@@ -52,6 +54,7 @@ view TopBar() {
       <strong id="date">"{date(@day)}, {time_of(play.autumn.rest()).name}"</strong>
       <small id="days-left">"{(day_count - @day).with_noun("day", "days")} to winter"</small>
     </p>
+    <Escapes left={most_escapes - play.autumn.escapes()}/>
     <div class="tools">
       <button
         class="ghost icon"
@@ -63,4 +66,13 @@ view TopBar() {
       </button>
     </div>
   </header>
+}
+
+view Escapes(left: Int) {
+  <p class="escapes">
+    for i in 0..most_escapes {
+      <span class.spent={i >= left}><Icon name={icons.heart}/></span>
+    }
+    <small id="escapes">"{left.with_noun("escape", "escapes")} left"</small>
+  </p>
 }

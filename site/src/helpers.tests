@@ -1,4 +1,4 @@
-import test_tabs { BrowserTab, css, open_tab }
+import test_tabs { BrowserTab, css, open_tab, wait }
 
 // Opens a hillside and begins. At four frames a second, each frame is exactly five ticks.
 pub fn begun(address: Str = "/") -> BrowserTab {
@@ -12,4 +12,22 @@ pub fn text_of(tab: BrowserTab, selector: Str) -> Text { tab.texts(css(selector)
 
 pub fn white_count(tab: BrowserTab) -> Int {
   text_of(tab, "#white-count").cut(' ').0.to_int() else panic("the count isn't a number")
+}
+
+// She gets a white patch for every 0.4 seconds.
+pub fn molt_for(tab: BrowserTab, time: Duration) {
+  tab.key_down("space")
+  wait(time)
+  tab.key_up("space")
+}
+
+pub type Shade = white | brown | marked | other
+
+// What's drawn at a point in a canvas, which is given as fractions of its width and height.
+pub fn shade_at(tab: BrowserTab, selector: Str, across: F64, down: F64) -> Shade {
+  box = tab.bounding_box(css(selector))
+  color = tab.color_at(css(selector), box.width * across, box.height * down)
+  if color.r > 230 and color.r - color.b > 25 { return :marked }
+  if min(color.r, color.b) > 205 { return :white }
+  if color.r > color.g > color.b and color.r - color.b > 40 { :brown } else { :other }
 }

@@ -1,6 +1,6 @@
 // The autumn that's being played, and the clock that moves it on.
 import ./art/scene { Scenery }
-import ./rules/autumn { Autumn }
+import ./rules/autumn { Autumn, Pass }
 import ./rules/coat { ticks_per_patch }
 
 const ticks_per_second = 20.0
@@ -16,6 +16,10 @@ pub var phase = Phase.ready
 
 // How far the clock has got toward the next tick.
 pub var part_tick = 0.0
+
+// The game's clock stands still while a hawk's view is on show.
+var seconds_of_view = 0.0
+pub live pass_on_show: Pass? = if @seconds_of_view > 0.0 { @autumn.passes.last() } else { none }
 
 // What's holding the button down. She molts until they've all let go.
 pub type Holder = pointer(Int) | key(Text)
@@ -33,7 +37,7 @@ pub fn hold(holder: Holder) {
 pub fn release(holder: Holder) { _ = @holders.swap_remove(holder) }
 
 pub fn molt_one_patch() {
-  if @phase == :playing { @ticks_owed += ticks_per_patch }
+  if @phase == :playing and @pass_on_show is none { @ticks_owed += ticks_per_patch }
 }
 
 // The molt can't be undone, so a press never lasts from one phase into another.
@@ -50,6 +54,8 @@ pub fn resume() {
 pub fn pause() {
   if @phase == :playing { enter(:paused) }
 }
+
+pub fn end_view() { @seconds_of_view = 0.0 }
 
 // A key that's let go in another window is never reported.
 task pause_when_left {
@@ -73,15 +79,26 @@ task keep_time {
 }
 
 fn advance(seconds: F64) {
-  @part_tick += seconds * ticks_per_second * (if @autumn.coat.is_all_white() { hurry } else { 1.0 })
-  while @part_tick >= 1.0 and not @autumn.is_over() {
+  if @seconds_of_view > 0.0 {
+    @seconds_of_view -= seconds
+  } else if @autumn.is_over() {
+    enter(:over)
+  } else {
+    pace = if @autumn.coat.is_all_white() { hurry } else { 1.0 }
+    run_ticks(seconds * ticks_per_second * pace)
+  }
+}
+
+// This stops short if a hawk comes, so that no hawk is missed on a slow screen.
+fn run_ticks(ticks: F64) {
+  @part_tick += ticks
+  while @part_tick >= 1.0 {
     @part_tick -= 1.0
     @autumn.step(@is_held)
     @ticks_owed = max(@ticks_owed - 1, 0)
-  }
-
-  if @autumn.is_over() {
-    @part_tick = 0.0
-    enter(:over)
+    if @autumn.season.has_hawk_at(@autumn.tick) {
+      @part_tick = 0.0
+      @seconds_of_view = if @autumn.passes.last()?.sight.verdict() == :unseen { 3.0 } else { 4.5 }
+    }
   }
 }

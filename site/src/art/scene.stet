@@ -7,6 +7,7 @@ import ../rules/coat { Coat }
 import ../rules/hillside { Hillside, Place, Spot }
 import ../rules/season { Season }
 import ../rules/weather { Depth }
+import ./flight { flight_at }
 import ./hare { Hare, Pose }
 import ./land { Land }
 import ./motion { Stride }
@@ -48,6 +49,7 @@ pub fn Scenery.draw(self, pen: Pen, autumn: Autumn, frame: Frame) {
     draw_at(pen, place, @covers[i].in_front, snowiness_at(hillside, place, depth))
   }
 
+  if flight_at(autumn, frame.now) is some(hawk) { hawk.draw(pen) }
   @sky.draw_snowfall(pen, light, frame.top, frame.seconds)
 }
 

@@ -125,10 +125,11 @@ fn sketch_heather(area: [Point], edit rng: Rng) -> Sketch {
 
 fn sketch_grass(area: [Point], edit rng: Rng) -> Sketch {
   var grass = Sketch()
-  add_blob(grass.fill("#7a6030"), area.map(corner => at(corner.x * 0.92, max(corner.y, 9.0))))
+  add_blob(grass.fill("#7a6030"), area.map(corner => at(corner.x * 0.92, max(corner.y, 3.0))))
   for color in ["#94783a", "#bf9f52", "#e0c67e"] {
     blades = grass.fill(color)
-    for tip in scatter(edit rng, area, 110) {
+    along_top = polygon([(-62, -3), (30, 0), (30, 8), (-62, 8)])
+    for tip in scatter(edit rng, area, 100) + scatter(edit rng, along_top, 40) {
       lean = tip.x / 200.0 + between(edit rng, -0.2, 0.2)
       root = at(tip.x * 0.92, min(tip.y + 26.0, 45.0))
       add_blade(blades, root, up + lean, root.y - tip.y + 10.0, 2.2, bend: lean)

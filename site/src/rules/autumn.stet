@@ -55,6 +55,8 @@ pub fn Autumn.escapes(self) -> Int { min(@count_of(:chase), most_escapes) }
 pub fn Autumn.is_caught(self) -> Bool { @count_of(:chase) > most_escapes }
 pub fn Autumn.is_over(self) -> Bool { @tick == last_tick or @is_caught() }
 
+pub fn Autumn.was_caught_in(self, pass: Pass) -> Bool { @is_caught() and pass.rest == @rest() }
+
 // Lets one tick go by.
 pub fn Autumn.step(edit self, is_molting: Bool) {
   claim if old @is_over() { identical(self, old self) } else { @tick == old @tick + 1 }

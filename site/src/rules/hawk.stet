@@ -94,7 +94,18 @@ pub fn Sight.stands_out(self, patch: PatchNumber) -> Bool {
   stands_out(patch, @coat, @place.shelter, @ground)
 }
 
+// Whether this patch would stand out, if the shelter didn't hide it.
+pub fn Sight.is_saved_by_shelter(self, patch: PatchNumber) -> Bool {
+  not is_exposed(patch, @place.shelter) and not blends_in(patch, @coat.is_white(patch), @ground)
+}
+
 const patch_numbers: List<PatchNumber> = List.filled_by(patch_count, i => PatchNumber(i))
+
+pub fn Sight.glaring_patches(self) -> List<PatchNumber> {
+  claim result.size == @glare()
+
+  patch_numbers.filter(patch => @stands_out(patch))
+}
 
 // How many patches stand out.
 pub fn Sight.glare(self) -> Int { patch_numbers.count(patch => @stands_out(patch)) }

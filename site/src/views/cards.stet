@@ -1,6 +1,8 @@
 // The cards that lie over the hillside while the clock is stopped.
 import ../play
+import ../rules/autumn { Pass }
 import ../rules/calendar { day_count }
+import ./hawk_view { HawkView }
 
 fn go_on() {
   play.resume()
@@ -16,6 +18,22 @@ pub view Welcome() {
       <strong>"No patch can turn brown again."</strong>
     </p>
     <button class="primary" autofocus on.click={go_on()}>"Begin the autumn"</button>
+  </div>
+}
+
+pub view Overhead(pass: Pass) {
+  <div class="veil">
+    <HawkView pass={pass}>
+      <button
+        class="small"
+        on.click={
+          play.end_view()
+          go_on()
+        }
+      >
+        "Go on"
+      </button>
+    </HawkView>
   </div>
 }
 

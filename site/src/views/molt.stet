@@ -57,11 +57,12 @@ view Meter(coat: Coat) {
 
 view HoldButton() {
   live turning = play.autumn.coat.turning_part()
+  live is_whitening = play.is_held and @turning is not none and play.pass_on_show is none
 
   <button
     id="hold"
     class="plain"
-    class.held={play.is_held and @turning is not none}
+    class.held={@is_whitening}
     aria-label="Hold to molt"
     disabled={play.phase != :playing}
     aria-disabled={@turning is none}
@@ -82,7 +83,7 @@ view HoldButton() {
     if @turning is some(part) {
       <strong>"Hold to molt"</strong>
       <small>
-        "{if play.is_held { "Whitening" } else { "Next:" }} her {part.name}"<kbd>"Space"</kbd>
+        "{if @is_whitening { "Whitening" } else { "Next:" }} her {part.name}"<kbd>"Space"</kbd>
       </small>
     } else {
       <strong>"White until spring"</strong>

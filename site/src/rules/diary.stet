@@ -1,0 +1,88 @@
+// Puts each hawk's pass into words, as the hare would tell it.
+import ./autumn { Pass }
+import ./body { Part, PatchNumber, patch_count, patches }
+import ./calendar { date, day_of, time_of }
+import ./hawk { Sight, Verdict }
+
+pub table Outcome | headline: Str {
+  unseen          | "Unseen"
+  second_look     | "A second look"
+  escape          | "A narrow escape"
+  caught          | "Caught"
+}
+
+pub data Entry { when: Text, outcome: Outcome, story: Text, figures: Text }
+
+table outcome_of(verdict: Verdict, is_fatal: Bool) -> Outcome {
+  :unseen      | _     => :unseen
+  :second_look | _     => :second_look
+  :chase       | false => :escape
+  :chase       | true  => :caught
+}
+
+pub fn entry_for(pass: Pass, is_fatal: Bool) -> Entry {
+  sight = pass.sight
+  outcome = outcome_of(sight.verdict(), is_fatal)
+  endings = endings_for(outcome)
+  Entry {
+    when: "{date(day_of(pass.rest))}, {time_of(pass.rest).name}",
+    outcome,
+    story: "{opening(sight)} {endings[pass.rest / 4 % endings.size]}",
+    figures: "{sight.glare()} of {sight.exposed_count()} exposed patches stood out",
+  }
+}
+
+// Names the fur that has the most patches that pass a test, such as "white ears".
+fn most_of(sight: Sight, is_counted: fn(PatchNumber) -> Bool) -> Text? {
+  var counts = Map<(Part, Bool), Int>()
+  for i in 0..patch_count {
+    if is_counted(i) {
+      counts.get_or_insert((patches[i].part, sight.coat.is_white(i)), 0) += 1
+    }
+  }
+
+  (part, is_white) = try counts.keys().max_by(fur => counts.get(fur) else 0)
+  "{if is_white { "white" } else { "brown" }} {part.name}"
+}
+
+fn opening(sight: Sight) -> Text {
+  shelter = sight.place.shelter
+  giveaway = most_of(sight, patch => sight.stands_out(patch))
+  if giveaway is some(fur) and sight.verdict() != :unseen {
+    return "I lay {shelter.place}, but my {fur} showed against the ground."
+  }
+
+  if most_of(sight, patch => sight.is_saved_by_shelter(patch)) is some(fur) {
+    return "The {shelter.title.lower_ascii()} hid my {fur}."
+  }
+
+  match giveaway {
+    some(_) => "I lay {shelter.place}, very nearly the color of the ground."
+    none => "I lay {shelter.place}, the very color of the ground."
+  }
+}
+
+// Hawks come about four rests apart, so they take these in turn.
+fn endings_for(outcome: Outcome) -> List<Text> {
+  match outcome {
+    :unseen => [
+      "The hawk slid by without a wingbeat.",
+      "A shadow crossed me and went on.",
+      "The hawk never turned its head.",
+      "I watched it all the way over the ridge.",
+      "It was looking for some other hare.",
+    ]
+    :second_look => [
+      "The hawk came round again, and I didn't breathe.",
+      "It hung over me a long while before it gave up.",
+      "It dipped a wing, stared, and thought better of it.",
+    ]
+    :escape => [
+      "The hawk dropped, and I felt its wings as I ran.",
+      "I jinked once, and its talons closed on a tuft of fur.",
+      "I heard the air tear, and ran until my heart hurt.",
+      "It struck the ground where I had been.",
+    ]
+    :caught => ["I had no running left in me."]
+  }
+}

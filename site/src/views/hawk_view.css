@@ -1,0 +1,32 @@
+.hawk-view {
+  display: grid;
+  grid-template-columns: minmax(0, 1.2fr) minmax(0, 1fr);
+  align-items: center;
+  gap: clamp(0.75rem, 3vw, 2.25rem);
+}
+
+canvas {
+  width: 100%;
+  height: auto;
+  border-radius: 50%;
+  box-shadow: 0 0 0 3px var(--tone), 0 0 50px #000a;
+}
+
+.words { display: grid; justify-items: start; gap: 0.6rem; }
+h2 { color: var(--tone); font-size: clamp(1.25rem, 2.8vw, 2.4rem); line-height: 1.05; }
+.story { font: italic 1.15rem/1.4 var(--font-heading); }
+
+.gauge { display: flex; gap: 3px; width: 100%; margin-bottom: 1.3rem; }
+.gauge i { position: relative; flex: 1; height: 0.6rem; border-radius: 2px; background: var(--rule); }
+.gauge i.lit { background: var(--tone); }
+
+.gauge span {
+  position: absolute;
+  top: 100%;
+  padding: 0.15rem 0 0 0.3rem;
+  border-left: 1px solid var(--faint);
+  color: var(--faint);
+  font-size: 0.75rem;
+  font-style: normal;
+  white-space: nowrap;
+}

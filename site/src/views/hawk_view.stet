@@ -1,0 +1,59 @@
+// A hawk's view of the hare, with its verdict.
+import browser
+import ../art/closeup { Closeup }
+import ../art/land
+import ../art/scene { snowiness_at }
+import ../play
+import ../rules/autumn { Pass }
+import ../rules/calendar { end_of, rests_per_day }
+import ../rules/diary { entry_for }
+import ../rules/hawk { glare_for_chase, glare_for_second_look }
+
+fn paint(canvas: HTMLCanvasElement, pass: Pass) {
+  pen = canvas.get_context("2d") else return
+  hillside = play.autumn.season.hillside
+  depth = play.autumn.season.weather.depth_at(end_of(pass.rest))
+  picture = Closeup {
+    sight: pass.sight,
+    stop: pass.rest % rests_per_day,
+    snow: land.snow_shape(hillside, depth),
+    snowiness: snowiness_at(hillside, pass.sight.place, depth),
+  }
+
+  picture.draw_for_hawk(pen, play.scenery)
+}
+
+pub view HawkView(pass: Pass, children: view()) {
+  live entry = entry_for(pass, play.autumn.was_caught_in(pass))
+
+  <div class="hawk-view outcome-{@entry.outcome.name}">
+    <canvas
+      key={pass.rest}
+      width="720"
+      height="720"
+      role="img"
+      aria-label="The hare {pass.sight.place.shelter.place}, as the hawk saw her"
+      on.mount={paint(element, pass)}
+    ></canvas>
+    <div class="words">
+      <small>"The hawk's view · {@entry.when}"</small>
+      <h2>{@entry.outcome.headline}</h2>
+      <p class="figures">{@entry.figures}</p>
+      <Gauge glare={pass.sight.glare()}/>
+      <p class="story">{@entry.story}</p>
+      children()
+    </div>
+  </div>
+}
+
+// A notch for each patch that stood out, against the numbers that change a hawk's mind.
+view Gauge(glare: Int) {
+  <div class="gauge" aria-hidden="true">
+    for notch in 1..=glare_for_chase + 5 {
+      <i class.lit={notch <= glare}>
+        if notch == glare_for_second_look { <span>"{notch}: it looks"</span> }
+        if notch == glare_for_chase { <span>"{notch}: it dives"</span> }
+      </i>
+    }
+  </div>
+}

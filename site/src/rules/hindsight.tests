@@ -1,4 +1,5 @@
 import ./autumn { Autumn, played }
+import ./season { Seed }
 
 fn risk_of(autumn: Autumn) -> Risk {
   var risk = Risk {}
@@ -18,6 +19,11 @@ test "the plan can really be played, turns out as it says, and has no chase" {
   expect autumn.passes.map(pass => pass.sight.coat.white_count()) == plan.white_counts
   expect risk_of(autumn) == plan.risk
   expect autumn.count_of(:chase) == 0 and autumn.passes.size == 16
+}
+
+test "in every season, the safest molt stays half changed for several hawks" (seed: Seed) {
+  plan = safest_plan(Season(seed))
+  expect plan.risk.chases == 0 and plan.white_counts.count(white => 10 <= white <= 30) >= 3
 }
 
 test "changing the plan for one hawk never makes it safer" {

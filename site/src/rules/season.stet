@@ -26,13 +26,20 @@ pub type Season {
 pub fn Season.new(seed: Seed) -> Season uses nothing {
   claim result.seed == seed
 
-  // Seasons are drawn until one is fair, in that some molt gets past every hawk without a chase.
-  // About half of them are.
+  // About one season in six is worth playing, so this soon finds one.
   var rng = random.new(seed)
   loop {
     season = roll(seed, edit rng)
-    if hindsight.safest_plan(season).risk.chases == 0 { return season }
+    if is_worth_playing(season) { return season }
   }
+}
+
+// The safest molt has to get past every hawk without a chase, and past most of them unseen. It also
+// has to spend some time half changed, so that waiting for winter isn't all there is to it.
+fn is_worth_playing(season: Season) -> Bool {
+  plan = hindsight.safest_plan(season)
+  half_changed = plan.white_counts.count(white => 10 <= white <= 30)
+  plan.risk.chases == 0 and plan.risk.second_looks <= 5 and half_changed >= 3
 }
 
 fn roll(seed: Seed, edit rng: Rng) -> Season {

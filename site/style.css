@@ -84,7 +84,7 @@ small { color: var(--faint); }
 
 .outcome-unseen { --tone: var(--safe); }
 .outcome-second_look { --tone: var(--wary); }
-.outcome-escape, .outcome-caught { --tone: var(--danger); }
+.outcome-chase, .outcome-escape, .outcome-caught { --tone: var(--danger); }
 
 /* A veil lies over the whole hillside. */
 .veil {
@@ -105,3 +105,16 @@ small { color: var(--faint); }
 
 @keyframes appear { from { opacity: 0; } }
 @keyframes focus-in { from { scale: 0.55; } }
+
+.game > aside { grid-area: side; display: flex; flex-direction: column; gap: 0.75rem; min-height: 0; }
+.panel { padding: 0.55rem 0.6rem 0.5rem; border-radius: var(--radius); background: var(--panel); }
+
+.panel > h2 {
+  display: flex;
+  align-items: baseline;
+  justify-content: space-between;
+  padding: 0 0.3rem 0.35rem;
+  font-size: 1.1rem;
+}
+
+.panel > h2 small { font: 0.78rem var(--font-sans); }

@@ -4,7 +4,9 @@ import ./play
 import ./rules/autumn { most_escapes }
 import ./rules/calendar { date, day_count, time_of }
 import ./views/cards
+import ./views/forecast { Forecast }
 import ./views/molt { MoltBar }
+import ./views/round { Round }
 import ./views/stage { Hill }
 
 // During play, Space molts wherever the focus is. Enter still presses the other buttons.
@@ -42,6 +44,10 @@ view Page() {
       }
     </div>
     <MoltBar/>
+    <aside>
+      <Forecast/>
+      <Round/>
+    </aside>
   </main>
 }
 

@@ -138,19 +138,16 @@ fn turn(pen: Pen, limb: Limb, pose: Pose) {
 
 // The patch that's turning shows as a spot, which spreads from its middle.
 fn draw_white(pen: Pen, tuft: Tuft, coat: Coat) {
-  grown = coat.growth - tuft.patch * ticks_per_patch
-  if grown <= 0 { return }
-  pen.save()
-  if not coat.is_white(tuft.patch) {
-    middle = fur.middle_of(tuft.patch)
-    size = 0.7 * F64(grown) / F64(ticks_per_patch)
-    pen.transform(size, 0, 0, size, middle.x * (1.0 - size), middle.y * (1.0 - size))
+  grown = F64(coat.growth - tuft.patch * ticks_per_patch)
+  if coat.is_white(tuft.patch) {
+    fill(pen, tuft.shape, white_fur)
+    fill(pen, tuft.fringe, white_fur)
+    stroke(pen, tuft.shape, white_fur, 1.0)
+  } else if grown > 0.0 {
+    spot = Path2D()
+    add_oval(spot, fur.middle_of(tuft.patch), grown * 0.8, grown * 0.6)
+    fill(pen, spot, "#fffefb99")
   }
-
-  fill(pen, tuft.shape, white_fur)
-  fill(pen, tuft.fringe, white_fur)
-  stroke(pen, tuft.shape, white_fur, 1.0)
-  pen.restore()
 }
 
 fn shade(pen: Pen, outline: Path2D) {

@@ -77,7 +77,7 @@ fn sketch_boulder(area: [Point], edit rng: Rng) -> Sketch {
     add_blade(grass, root, up + between(edit rng, -0.5, 0.5), between(edit rng, 5.0, 14.0), 1.6)
   }
 
-  rock.snow().add_path(
+  rock.snow(color: "#e3eaf6").add_path(
     Path2D("M-66 -19Q-58 -38 -34 -44Q8 -46 21 -29Q6 -22 -10 -26Q-24 -18 -38 -23Q-52 -14 -66 -19Z")
   )
   rock

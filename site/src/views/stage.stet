@@ -5,6 +5,15 @@ import ../art/scene { Frame }
 import ../art/sketch { Pen }
 import ../play
 
+// The outline of today's snow. Tracing it is slow, so that's done only when the snow has changed.
+pub var snow = Path2D()
+
+task trace_snow {
+  restart on play.autumn.season.seed, play.autumn.snow_depth()
+
+  @snow = land.snow_shape(play.autumn.season.hillside, play.autumn.snow_depth())
+}
+
 // Gives the canvas a pixel for each of the screen's, and fits the hill to its width. Any height
 // that's left over is sky. Returns the y of the top edge, in the hill's units.
 fn fit(canvas: HTMLCanvasElement, pen: Pen) -> F64 {
@@ -21,20 +30,11 @@ fn fit(canvas: HTMLCanvasElement, pen: Pen) -> F64 {
 
 fn animate(canvas: HTMLCanvasElement) {
   pen = canvas.get_context("2d", alpha: false) else return
-
-  // Tracing the snow is slow, so it's done only when the snow has changed.
-  var traced = (0, 0), snow = Path2D()
   loop {
     seconds = await Window.next_frame() / 1000.0
-    (season, depth) = (play.autumn.season, play.autumn.snow_depth())
-    if traced != (season.seed, depth) {
-      traced = (season.seed, depth)
-      snow = land.snow_shape(season.hillside, depth)
-    }
-
     top = fit(canvas, pen)
     now = F64(play.autumn.tick) + play.part_tick
-    play.scenery.draw(pen, play.autumn, Frame { now, seconds, top, snow })
+    play.scenery.draw(pen, play.autumn, Frame { now, seconds, top, snow: @snow })
   }
 }
 

@@ -1,0 +1,24 @@
+import test_tabs { css, open_tab, wait }
+import ../helpers { begun, text_of }
+
+with test_tabs
+
+// On the first hillside, the snow at noon from 2 November on is 0, 8, 14, 7, 1, 8 and 12 cm deep.
+
+test "the forecast gives a range for each of the next four days, and draws it" {
+  tab = open_tab("/")
+  expect text_of(tab, ".days small") == "Now | 2 Nov | 3 Nov | 4 Nov | 5 Nov"
+  expect text_of(tab, ".days strong") == "0 | 0–1 | 6–14 | 7–18 | 2–16"
+
+  // The hill is 46 units high, which stands for 27 cm.
+  third = ".days li:nth-child(3)"
+  expect tab.attribute(css("{third} .certain"), "points") == "26,2 34,2 39,12 21,12"
+  expect tab.attribute(css("{third} .possible"), "points") == "26,2 34,2 47,25 13,25"
+}
+
+test "the forecast moves on and narrows, and the snow arrives" {
+  tab = begun()
+  wait(16500ms)
+  expect text_of(tab, ".days small") == "Now | 4 Nov | 5 Nov | 6 Nov | 7 Nov"
+  expect text_of(tab, ".days strong") == "4 | 11–16 | 4–12 | 0–7 | 0–12"
+}

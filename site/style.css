@@ -118,3 +118,6 @@ small { color: var(--faint); }
 }
 
 .panel > h2 small { font: 0.78rem var(--font-sans); }
+
+dialog { background: var(--night); color: var(--ink); }
+dialog.wide { width: min(50rem, 150dvh, 100% - 1.5rem); max-width: none; }

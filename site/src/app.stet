@@ -4,6 +4,7 @@ import ./play
 import ./rules/autumn { most_escapes }
 import ./rules/calendar { date, day_count, time_of }
 import ./views/cards
+import ./views/diary { Diary }
 import ./views/forecast { Forecast }
 import ./views/molt { MoltBar }
 import ./views/round { Round }
@@ -47,6 +48,7 @@ view Page() {
     <aside>
       <Forecast/>
       <Round/>
+      <Diary/>
     </aside>
   </main>
 }

@@ -2,9 +2,10 @@
 import icons { Icon }
 import ./play
 import ./rules/autumn { most_escapes }
-import ./rules/calendar { date, day_count, time_of }
+import ./rules/calendar { date, day_count, last_tick, time_of }
 import ./views/cards
 import ./views/diary { Diary }
+import ./views/ending { Ending }
 import ./views/forecast { Forecast }
 import ./views/molt { MoltBar }
 import ./views/round { Round }
@@ -41,7 +42,8 @@ view Page() {
       match play.phase {
         :ready => <cards.Welcome/>
         :paused => <cards.Paused/>
-        else => {}
+        :over => <Ending/>
+        :playing => {}
       }
     </div>
     <MoltBar/>
@@ -60,7 +62,13 @@ view TopBar() {
     <h1>"The Changing Coat"</h1>
     <p class="date">
       <strong id="date">"{date(@day)}, {time_of(play.autumn.rest()).name}"</strong>
-      <small id="days-left">"{(day_count - @day).with_noun("day", "days")} to winter"</small>
+      <small id="days-left">
+        if play.autumn.tick == last_tick {
+          "Winter is here"
+        } else {
+          "{(day_count - @day).with_noun("day", "days")} to winter"
+        }
+      </small>
     </p>
     <Escapes left={most_escapes - play.autumn.escapes()}/>
     <div class="tools">

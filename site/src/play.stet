@@ -47,6 +47,14 @@ fn enter(next: Phase) {
   @ticks_owed = 0
 }
 
+// Begins a new autumn in the same season, with a new hare.
+pub fn start_over() {
+  @autumn = Autumn(@autumn.season.seed)
+  @part_tick = 0.0
+  @seconds_of_view = 0.0
+  enter(:ready)
+}
+
 pub fn resume() {
   if @phase is :ready | :paused { enter(:playing) }
 }

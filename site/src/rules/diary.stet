@@ -69,19 +69,19 @@ fn endings_for(outcome: Outcome) -> List<Text> {
       "The hawk slid by without a wingbeat.",
       "A shadow crossed me and went on.",
       "The hawk never turned its head.",
-      "I watched it all the way over the ridge.",
-      "It was looking for some other hare.",
+      "I watched the hawk all the way over the ridge.",
+      "The hawk was looking for some other hare.",
     ]
     :second_look => [
       "The hawk came round again, and I didn't breathe.",
-      "It hung over me a long while before it gave up.",
-      "It dipped a wing, stared, and thought better of it.",
+      "The hawk hung over me a long while before it gave up.",
+      "The hawk dipped a wing, stared, and thought better of it.",
     ]
     :escape => [
       "The hawk dropped, and I felt its wings as I ran.",
-      "I jinked once, and its talons closed on a tuft of fur.",
+      "I jinked once, and the talons closed on a tuft of fur.",
       "I heard the air tear, and ran until my heart hurt.",
-      "It struck the ground where I had been.",
+      "The hawk struck the ground where I had been.",
     ]
     :caught => ["I had no running left in me."]
   }

@@ -12,7 +12,7 @@ test "an escape names the fur that gave her away" {
   expect entry(:heather, 10, true) == Entry {
     when: "5 November, noon",
     outcome: :escape,
-    story: "I lay in the heather, but my brown back showed against the ground. It struck the ground where I had been.",
+    story: "I lay in the heather, but my brown back showed against the ground. The hawk struck the ground where I had been.",
     figures: "16 of 22 exposed patches stood out",
   }
 

@@ -41,5 +41,6 @@ pub view Paused() {
   <div class="notice paused">
     <h2>"Paused"</h2>
     <button class="primary" autofocus on.click={go_on()}>"Resume"</button>
+    <button on.click={play.start_over()}>"Start over"</button>
   </div>
 }

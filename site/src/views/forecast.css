@@ -1,11 +1,12 @@
-.days { display: grid; grid-template-columns: repeat(5, 1fr); gap: 0.25rem; margin: 0; padding: 0; }
+.days { display: flex; margin: 0; padding: 0; }
 
 li {
   display: grid;
+  flex: 1 1 0;
   place-content: center stretch;
   justify-items: center;
   margin: 0;
-  padding: 0.25rem 0.2rem;
+  padding: 0.25rem 0;
   border-radius: 8px;
   font-variant-numeric: tabular-nums;
   white-space: nowrap;

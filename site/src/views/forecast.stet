@@ -21,7 +21,9 @@ pub view Forecast() {
       for outlook in @outlooks key outlook.day {
         <Day label="{outlook.day + 1} Nov" low={outlook.low} high={outlook.high} marks={@marks}/>
       }
-      if @outlooks.size < days_ahead { <li class="winter">"Winter"</li> }
+      if @outlooks.size < days_ahead {
+        <li class="winter" style.flex-grow={days_ahead - @outlooks.size}>"Winter"</li>
+      }
     </ol>
   </section>
 }

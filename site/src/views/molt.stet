@@ -87,7 +87,7 @@ view HoldButton() {
       </small>
     } else {
       <strong>"White until spring"</strong>
-      <small>"The days hurry by"</small>
+      if play.phase != :over { <small>"The days hurry by"</small> }
     }
   </button>
 }

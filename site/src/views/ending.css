@@ -1,0 +1,23 @@
+.veil.clear { background: none; }
+
+.ending {
+  display: grid;
+  justify-self: center;
+  gap: 0.65rem;
+  width: min(100%, 40rem, 125cqh);
+  padding: 1.1rem 1.25rem;
+  border-radius: var(--radius);
+  outline: none;
+  background: var(--night);
+  box-shadow: 0 10px 40px #0006;
+  text-align: center;
+}
+
+h2 { color: var(--gold); font-size: clamp(1.4rem, 2.8vw, 2.3rem); line-height: 1.1; }
+
+dl { display: flex; justify-content: center; gap: clamp(1rem, 4vw, 3rem); margin: 0; }
+dl div { display: flex; flex-direction: column-reverse; }
+dt { color: var(--faint); font-weight: normal; }
+dd { margin: 0; color: var(--tone); font: 600 1.9rem/1.1 var(--font-heading); }
+
+.row { justify-content: center; }

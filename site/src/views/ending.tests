@@ -1,0 +1,48 @@
+import test_tabs { BrowserTab, css, wait }
+import ../helpers { begun, molt_for, text_of, white_count }
+
+with test_tabs
+
+fn points_of(tab: BrowserTab, selector: Str) -> List<Text> {
+  (tab.attribute(css(selector), "points") else "").split(' ').list().map(point => Text(point))
+}
+
+test "a hare who turns white at once is caught, and a new one starts out brown" {
+  set_time_limit(120s)
+  tab = begun()
+  tab.key_down("space")
+  wait(55s)
+  expect text_of(tab, "#headline") == "Caught on 8 November"
+  expect text_of(tab, ".ending dd") == "1 | 0 | 3" and text_of(tab, "#escapes") == "0 escapes left"
+  expect tab.texts(css(".diary strong"))[0] == "Caught" and tab.count(css(".outcome-unmet")) == 11
+  expect text_of(tab, ".hindsight").contains("hidden from 13 of the 16 hawks")
+
+  // Letting go of the key that was held all this time doesn't press anything.
+  tab.key_up("space")
+  tab.click("Try this autumn again")
+  expect white_count(tab) == 0 and text_of(tab, "#date") == "1 November, morning"
+  expect text_of(tab, "#escapes") == "3 escapes left" and tab.count(css(".diary li")) == 0
+  expect text_of(tab, ".days strong") == "0 | 0–1 | 6–14 | 7–18 | 2–16"
+}
+
+test "a hare who molts in two stages sees the winter in, and the chart shows how" {
+  set_time_limit(240s)
+  tab = begun()
+  wait(92s)
+  molt_for(tab, 9500ms)
+  expect white_count(tab) == 16
+  wait(40s)
+  molt_for(tab, 70s)
+  expect text_of(tab, "#headline") == "The ghost of the hillside"
+  expect text_of(tab, ".ending dd") == "13 | 3 | 0"
+    and text_of(tab, "#days-left") == "Winter is here"
+  expect text_of(tab, ".hindsight") == "Even with hindsight, she couldn't have done better."
+  expect tab.count(css(".hawk.outcome-second_look")) == 3
+
+  // The 40th rest ends at x = 320. She had 16 white patches then, and there were 169 mm of snow.
+  expect points_of(tab, "polyline.coat")[40] == "320,102"
+  expect points_of(tab, "polygon.snow")[40] == "320,83"
+
+  // The eighth hawk came at the end of the 35th rest, and the safest coat had 16 patches for it.
+  expect points_of(tab, "polyline.safest")[7..9] == ["250,150", "285,102"]
+}

@@ -1,5 +1,9 @@
 // The Changing Coat, a game about when a hare should turn white.
+import browser
 import icons { Icon }
+import widgets/toasts
+import widgets/tooltips
+import ./hills
 import ./play
 import ./rules/autumn { most_escapes }
 import ./rules/calendar { date, day_count, last_tick, time_of }
@@ -33,6 +37,14 @@ fn let_go(event: KeyEvent) {
   play.release(:key(event.key))
 }
 
+fn share() {
+  if await Clipboard.write(window.location.href) {
+    toasts.show("Link copied. Whoever opens it gets the same snow and the same hawks.")
+  } else {
+    toasts.show("The link couldn't be copied, but it's in the address bar.", kind: :error)
+  }
+}
+
 view Page() {
   <main class="game dark" on.keydown={press(event)} on.keyup={let_go(event)}>
     <TopBar/>
@@ -52,6 +64,8 @@ view Page() {
       <Round/>
       <Diary/>
     </aside>
+    <toasts.ToastList/>
+    <tooltips.Tooltips/>
   </main>
 }
 
@@ -72,9 +86,14 @@ view TopBar() {
     </p>
     <Escapes left={most_escapes - play.autumn.escapes()}/>
     <div class="tools">
+      <button id="share" class="ghost small" data-tip="Copy a link to this autumn" on.click={await share()}>
+        <Icon name={icons.link}/>"Hillside {hills.seed}"
+      </button>
       <button
         class="ghost icon"
         aria-label="Pause"
+        data-tip="Pause"
+        data-tip-keys="P"
         disabled={play.phase != :playing}
         on.click={play.pause()}
       >

@@ -1,5 +1,6 @@
 // The autumn that's being played, and the clock that moves it on.
 import ./art/scene { Scenery }
+import ./hills
 import ./rules/autumn { Autumn, Pass }
 import ./rules/coat { ticks_per_patch }
 
@@ -10,7 +11,7 @@ const hurry = 2.5
 
 pub type Phase = ready | playing | paused | over
 
-pub var autumn = Autumn(1)
+pub var autumn = Autumn(hills.seed)
 pub var scenery = Scenery(@autumn.season)
 pub var phase = Phase.ready
 
@@ -47,12 +48,20 @@ fn enter(next: Phase) {
   @ticks_owed = 0
 }
 
-// Begins a new autumn in the same season, with a new hare.
+// Begins a new autumn with a new hare.
 pub fn start_over() {
-  @autumn = Autumn(@autumn.season.seed)
+  @autumn = Autumn(hills.seed)
   @part_tick = 0.0
   @seconds_of_view = 0.0
   enter(:ready)
+}
+
+task follow_address {
+  restart on hills.seed
+
+  if hills.seed == @autumn.season.seed { return }
+  start_over()
+  @scenery = Scenery(@autumn.season)
 }
 
 pub fn resume() {
@@ -90,6 +99,7 @@ fn advance(seconds: F64) {
   if @seconds_of_view > 0.0 {
     @seconds_of_view -= seconds
   } else if @autumn.is_over() {
+    hills.record(@autumn)
     enter(:over)
   } else {
     pace = if @autumn.coat.is_all_white() { hurry } else { 1.0 }

@@ -1,4 +1,5 @@
 // The cards that lie over the hillside while the clock is stopped.
+import ../hills
 import ../play
 import ../rules/autumn { Pass }
 import ../rules/calendar { day_count }
@@ -17,8 +18,22 @@ pub view Welcome() {
       "Hold the button to whiten her, a patch at a time. "
       <strong>"No patch can turn brown again."</strong>
     </p>
-    <button class="primary" autofocus on.click={go_on()}>"Begin the autumn"</button>
+    if hills.is_link_broken { <p class="warning">"That link names no hillside, so here's the first."</p> }
+    <BestScore/>
+    <div class="row">
+      <button class="primary" autofocus on.click={go_on()}>"Begin the autumn"</button>
+      <button on.click={hills.go_to_another()}>"Another hillside"</button>
+    </div>
   </div>
+}
+
+pub view BestScore() {
+  if hills.best is some(best) {
+    <small id="best">
+      "Your best here: unseen by {best.unseen.with_noun("hawk", "hawks")}, "
+      "with {best.escapes.with_noun("narrow escape", "narrow escapes")}."
+    </small>
+  }
 }
 
 pub view Overhead(pass: Pass) {

@@ -1,9 +1,11 @@
 // How the autumn went.
+import ../hills
 import ../play
 import ../rules/autumn { Autumn }
 import ../rules/calendar { date }
 import ../rules/hindsight { Plan, safest_plan }
 import ../rules/season { hawk_count }
+import ./cards { BestScore }
 import ./chart { Chart }
 
 fn headline(autumn: Autumn) -> Text {
@@ -42,8 +44,10 @@ pub view Ending() {
       </dl>
       <Chart autumn={@autumn} plan={@plan}/>
       <p class="hindsight">{hindsight_on(@autumn, @plan)}</p>
+      <BestScore/>
       <div class="row">
         <button class="primary" on.click={play.start_over()}>"Try this autumn again"</button>
+        <button on.click={hills.go_to_another()}>"Another hillside"</button>
       </div>
     </section>
   </div>

@@ -19,6 +19,7 @@ test "a hare who turns white at once is caught, and a new one starts out brown" 
 
   // Letting go of the key that was held all this time doesn't press anything.
   tab.key_up("space")
+  expect tab.count(css("#best")) == 0
   tab.click("Try this autumn again")
   expect white_count(tab) == 0 and text_of(tab, "#date") == "1 November, morning"
   expect text_of(tab, "#escapes") == "3 escapes left" and tab.count(css(".diary li")) == 0
@@ -45,4 +46,10 @@ test "a hare who molts in two stages sees the winter in, and the chart shows how
 
   // The eighth hawk came at the end of the 35th rest, and the safest coat had 16 patches for it.
   expect points_of(tab, "polyline.safest")[7..9] == ["250,150", "285,102"]
+
+  // The score is remembered, for this hillside alone.
+  tab.reload()
+  expect text_of(tab, "#best") == "Your best here: unseen by 13 hawks, with 0 narrow escapes."
+  tab.click("Another hillside")
+  expect tab.count(css("#best")) == 0
 }

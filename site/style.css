@@ -4,7 +4,7 @@
 
 :root {
   --font-heading: "Iowan Old Style", "Palatino Linotype", Palatino, Georgia, "Liberation Serif", serif;
-  --font-size: 15px;
+  --font-size: 0.94rem;
   --radius: 12px;
   --night: #171d26;
   --panel: #212936;
@@ -43,12 +43,6 @@ small { color: var(--faint); }
   color: var(--ink);
 }
 
-.game > header { grid-area: top; display: flex; align-items: center; gap: 0.25rem 1.5rem; }
-.game > header h1 { font-size: 1.55rem; color: var(--gold); white-space: nowrap; }
-.date { display: flex; align-items: baseline; gap: 0 0.75rem; white-space: nowrap; }
-.date strong { min-width: 11.5rem; font: 600 1.1rem var(--font-heading); }
-.tools { display: flex; align-items: center; gap: 0.25rem; margin-left: auto; }
-
 .stage {
   grid-area: stage;
   position: relative;
@@ -73,14 +67,9 @@ small { color: var(--faint); }
   box-shadow: 0 8px 30px #0005;
 }
 
+.notice.on-right { right: 1rem; left: auto; }
 .notice h2 { font-size: 1.5rem; line-height: 1.15; }
 .notice.paused { grid-auto-flow: column; align-items: center; gap: 1.25rem; padding: 0.7rem 1rem; }
-
-.escapes { display: flex; align-items: center; gap: 0.2rem; white-space: nowrap; }
-.escapes svg { color: var(--danger); fill: currentColor; transition: color 0.6s; }
-.escapes .spent svg { color: var(--rule); }
-.escapes span { display: flex; }
-.escapes small { margin-left: 0.35rem; }
 
 .outcome-unseen { --tone: var(--safe); }
 .outcome-second_look { --tone: var(--wary); }
@@ -121,3 +110,31 @@ small { color: var(--faint); }
 
 dialog { background: var(--night); color: var(--ink); }
 dialog.wide { width: min(50rem, 150dvh, 100% - 1.5rem); max-width: none; }
+
+/* In a small or a large window that's wider than it's tall, the same layout is just scaled. */
+@media (orientation: landscape) and ((max-width: 60rem) or (max-height: 36rem)) {
+  :root { font-size: 70%; }
+  .game { min-height: 32rem; max-width: 230dvh; }
+  .game > aside { overflow-y: auto; }
+}
+
+@media (min-width: 105rem) and (min-height: 58rem) {
+  :root { font-size: 118%; }
+}
+
+/* On a phone the page scrolls, and the button stays under the thumb. */
+@media (max-width: 60rem) and (orientation: portrait) {
+  .game {
+    grid-template: "top" "stage" "side" 1fr "molt" / minmax(0, 1fr);
+    gap: 0.5rem;
+    height: auto;
+    min-height: 100dvh;
+    max-height: none;
+    padding: 0.3rem 0.5rem 0;
+  }
+
+  .game > aside { gap: 0.5rem; }
+  .stage { container-type: normal; }
+  #hill { position: static; display: block; height: calc((100vw - 1rem) / 1.5); }
+  .notice:not(.paused) { position: static; max-width: none; border-radius: 0; background: var(--panel); }
+}

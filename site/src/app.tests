@@ -83,3 +83,23 @@ test "Space molts, and doesn't press another button that has the focus" {
   tab.key_up("space")
   expect white_count(tab) == 5 and not tab.is_visible("Paused")
 }
+
+test "the help pauses the game" {
+  tab = begun()
+  tab.click("How to play")
+  wait(5s)
+  expect tab.has_text(css("dialog"), "If 4 stand out it looks again, and if 10 do it dives.")
+  tab.click("Close")
+  expect tab.is_visible("Paused") and text_of(tab, "#date") == "1 November, morning"
+}
+
+test "on a phone held either way, the hill and the button are both on the screen" {
+  (width, height) = each((360, 700), (844, 390))
+  tab = begun()
+  tab.resize(width, height)
+  expect not tab.overflows_horizontally(css("html"))
+  for id in ["#hill", "#hold"] {
+    box = tab.bounding_box(css(id))
+    expect 0.0 <= box.y and box.y + box.height <= F64(height)
+  }
+}

@@ -6,7 +6,7 @@ with test_tabs
 test "a link picks the hillside, and can be copied for a friend" {
   tab = open_tab("/?hill=7")
   expect text_of(tab, ".places p") == "Juniper noon | Heather evening | Bracken morning"
-  tab.click("Hillside 7")
+  tab.click("Copy a link to hillside 7")
   expect (tab.copied() else "").ends_with("/?hill=7") and tab.count(css(".toast")) == 1
 }
 

@@ -46,7 +46,7 @@ fn paint_hill(shape: Path2D, top_color: Str, foot_color: Str, sketches: [Sketch]
 
 // The summit stands over the highest resting place.
 fn roll_outline(hillside: Hillside, edit rng: Rng) -> List<Point> {
-  highest = hillside.round.min_by(place => place.row) else panic("a round has three places")
+  highest = hillside.summit()
   noise = Noise.roll(edit rng)
   skyline = List.filled_by(columns, column => {
     away = F64(column - highest.column) / 42.0

@@ -33,6 +33,10 @@ pub fn Hillside.is_snowy(self, spot: Spot, depth: Depth) -> Bool { depth >= @set
 // She visits the same places in the same order every day.
 pub fn Hillside.place_for(self, rest: Rest) -> Place { @round[rest % rests_per_day] }
 
+pub fn Hillside.summit(self) -> Place {
+  @round.min_by(place => place.row) else panic("a round has three places")
+}
+
 pub fn Hillside.roll(edit rng: Rng) -> Hillside {
   round = roll_round(edit rng)
   noise = Noise.roll(edit rng)

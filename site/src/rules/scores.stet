@@ -23,7 +23,9 @@ pub fn Scores.add(edit self, score: Score) {
 
 test "only a better score replaces a hillside's best, and other hillsides keep theirs" {
   var scores = Scores {}
-  for (seed, escapes, unseen) in [(1, 2, 12), (2, 3, 5), (1, 1, 8), (1, 1, 9), (1, 2, 14), (1, 1, 7)] {
+  for (seed, escapes, unseen) in [
+    (1, 2, 12), (2, 3, 5), (1, 1, 8), (1, 1, 9), (1, 2, 14), (1, 1, 7),
+  ] {
     scores.add(Score { seed, escapes, unseen })
   }
 

@@ -11,14 +11,19 @@ fn go_on() {
 }
 
 pub view Welcome() {
-  <div class="notice">
+  live summit = play.autumn.season.hillside.summit()
+
+  // The card goes in the open sky, on the other side from the summit.
+  <div class="notice" class.on-right={@summit.column < 45}>
     <h2>"When should a hare turn white?"</h2>
     <p>
       "Snow will come and go for {day_count} days, and hawks look for fur that doesn't match the ground. "
       "Hold the button to whiten her, a patch at a time. "
       <strong>"No patch can turn brown again."</strong>
     </p>
-    if hills.is_link_broken { <p class="warning">"That link names no hillside, so here's the first."</p> }
+    if hills.is_link_broken {
+      <p class="warning">"That link names no hillside, so here's the first."</p>
+    }
     <BestScore/>
     <div class="row">
       <button class="primary" autofocus on.click={go_on()}>"Begin the autumn"</button>

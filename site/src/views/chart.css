@@ -1,5 +1,5 @@
 figure { margin: 0; }
-svg { display: block; width: 100%; height: auto; }
+svg { display: block; width: 100%; height: auto; overflow: visible; }
 
 polygon.snow { fill: #dbe6f730; stroke: #dbe6f755; }
 polyline { fill: none; stroke-linejoin: round; stroke-linecap: round; }
@@ -15,3 +15,7 @@ figcaption span::before { content: ""; display: inline-block; width: 1.2rem; mar
 span.coat::before { border-top: 3px solid var(--gold); }
 span.safest::before { border-top: 2px dotted #8fc1ff; }
 span.snow::before { height: 0.7rem; background: #dbe6f744; }
+
+@media (max-width: 36rem) {
+  .axes { font-size: 15px; }
+}

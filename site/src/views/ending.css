@@ -20,4 +20,10 @@ dl div { display: flex; flex-direction: column-reverse; }
 dt { color: var(--faint); font-weight: normal; }
 dd { margin: 0; color: var(--tone); font: 600 1.9rem/1.1 var(--font-heading); }
 
+.hindsight { text-wrap: balance; }
 .row { justify-content: center; }
+
+@media (max-width: 60rem) and (orientation: portrait) {
+  .veil { position: static; grid-template-columns: minmax(0, 1fr); padding: 0; }
+  .ending { width: 100%; padding: 1rem 0.6rem; border-radius: 0; background: var(--panel); }
+}

@@ -20,3 +20,7 @@ circle { fill: var(--gold); stroke: var(--night); stroke-width: 1.2; }
 .earth { fill: #85603a; }
 .possible { fill: #b9bcc4; }
 .certain { fill: #fff; }
+
+@media (max-width: 36rem) {
+  svg { max-width: 2.9rem; }
+}

@@ -30,3 +30,12 @@ h2 { color: var(--tone); font-size: clamp(1.25rem, 2.8vw, 2.4rem); line-height: 
   font-style: normal;
   white-space: nowrap;
 }
+
+@media (max-width: 36rem) {
+  .words { gap: 0.3rem; font-size: 0.85rem; line-height: 1.3; }
+  .gauge { gap: 2px; }
+
+  /* Over the hillside there's no room for the story, but it's in the diary. */
+  :global(.veil) .story { display: none; }
+  :global(dialog) .hawk-view { grid-template-columns: 1fr; }
+}

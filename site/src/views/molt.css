@@ -54,3 +54,23 @@ kbd {
 @media (hover: none) {
   kbd { display: none; }
 }
+
+@media (max-width: 60rem) and (orientation: portrait) {
+  .molt {
+    position: sticky;
+    bottom: 0;
+    grid-template-columns: auto minmax(0, 1fr);
+    gap: 0.3rem 0.75rem;
+    margin: 0 -0.5rem;
+    padding: 0.4rem 0.75rem 0.8rem;
+    border-radius: var(--radius) var(--radius) 0 0;
+    box-shadow: 0 -4px 16px #0008;
+  }
+
+  .molt.idle { position: static; }
+  canvas { width: 4.2rem; }
+  .progress { gap: 0.1rem; }
+  .meter { gap: 3px; font-size: 0.7rem; }
+  .meter i { height: 0.6rem; }
+  button { grid-column: 1 / -1; height: 3.6rem; }
+}

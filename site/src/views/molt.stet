@@ -7,7 +7,7 @@ import ../rules/coat { Coat }
 pub view MoltBar() {
   live coat = play.autumn.coat
 
-  <section class="molt" aria-label="Her coat">
+  <section class="molt" class.idle={play.phase is :ready | :over} aria-label="Her coat">
     <Portrait coat={@coat}/>
     <div class="progress">
       <p>

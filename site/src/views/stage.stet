@@ -23,7 +23,9 @@ fn fit(canvas: HTMLCanvasElement, pen: Pen) -> F64 {
   if canvas.width != width { canvas.width = width }
   if canvas.height != height { canvas.height = height }
 
+  // On a small canvas, the pictures shrink so far that quick smoothing makes them gritty.
   scale = F64(width) / land.width
+  pen.image_smoothing_quality = if scale < 0.7 { :medium } else { :low }
   pen.set_transform(scale, 0, 0, scale, 0, F64(height) - land.height * scale)
   land.height - F64(height) / scale
 }
@@ -31,7 +33,15 @@ fn fit(canvas: HTMLCanvasElement, pen: Pen) -> F64 {
 fn animate(canvas: HTMLCanvasElement) {
   pen = canvas.get_context("2d", alpha: false) else return
   loop {
-    seconds = await Window.next_frame() / 1000.0
+    frame_time = await Window.next_frame()
+
+    // For someone who asks for less motion, the clouds and the snowflakes hang still.
+    seconds = if Window.matches_media("(prefers-reduced-motion: reduce)") {
+      0.0
+    } else {
+      frame_time / 1000.0
+    }
+
     top = fit(canvas, pen)
     now = F64(play.autumn.tick) + play.part_tick
     play.scenery.draw(pen, play.autumn, Frame { now, seconds, top, snow: @snow })

@@ -1,0 +1,34 @@
+// The rules, in the player's words.
+import widgets/dialog
+import ../rules/autumn { most_escapes }
+import ../rules/hawk { glare_for_chase, glare_for_second_look }
+
+pub view Help(on.close) {
+  <dialog.Dialog aria-label="How to play" on.close={on.close()}>
+    <h2>"How to play"</h2>
+    <dl>
+      <dt>"Hold to molt"</dt>
+      <dd>
+        "Hold the button, or Space, and white fur spreads from her ears and feet toward her back. "
+        "A whole coat takes over two days, and none of it can be undone. P pauses."
+      </dd>
+      <dt>"Read the forecast"</dt>
+      <dd>
+        "Snow settles from the summit down. On each little hill, white is certain, gray is possible, "
+        "and the dots are her resting places. The weather is already decided, whatever you do."
+      </dd>
+      <dt>"Use her shelters"</dt>
+      <dd>
+        "Each one hides different fur. The high one shows what whitens first, so a half-white coat "
+        "can suit a half-white hill."
+      </dd>
+      <dt>"Fool the hawks"</dt>
+      <dd>
+        "A hawk compares each exposed patch with the nearest part of a ring of ground around her. "
+        "If {glare_for_second_look} stand out it looks again, and if {glare_for_chase} do it dives. "
+        "She has the strength for {most_escapes} escapes, and the next dive catches her."
+      </dd>
+    </dl>
+    <button class="primary" autofocus on.click={on.close()}>"Close"</button>
+  </dialog.Dialog>
+}

@@ -103,3 +103,11 @@ test "on a phone held either way, the hill and the button are both on the screen
     expect 0.0 <= box.y and box.y + box.height <= F64(height)
   }
 }
+
+test "the sound stays off once it's been turned off" {
+  tab = open_tab("/")
+  expect tab.attribute("Sound", "aria-pressed") == "true"
+  tab.click("Sound")
+  tab.reload()
+  expect tab.attribute("Sound", "aria-pressed") == "false"
+}

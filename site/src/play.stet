@@ -2,7 +2,9 @@
 import ./art/scene { Scenery }
 import ./hills
 import ./rules/autumn { Autumn, Pass }
+import ./rules/calendar { end_of }
 import ./rules/coat { ticks_per_patch }
+import ./sound
 
 const ticks_per_second = 20.0
 
@@ -107,16 +109,25 @@ fn advance(seconds: F64) {
   }
 }
 
-// This stops short if a hawk comes, so that no hawk is missed on a slow screen.
 fn run_ticks(ticks: F64) {
   @part_tick += ticks
   while @part_tick >= 1.0 {
     @part_tick -= 1.0
-    @autumn.step(@is_held)
-    @ticks_owed = max(@ticks_owed - 1, 0)
-    if @autumn.season.has_hawk_at(@autumn.tick) {
-      @part_tick = 0.0
-      @seconds_of_view = if @autumn.passes.last()?.sight.verdict() == :unseen { 3.0 } else { 4.5 }
-    }
+    run_tick()
   }
+}
+
+fn run_tick() {
+  next_patch = @autumn.coat.white_count()
+  @autumn.step(@is_held)
+  @ticks_owed = max(@ticks_owed - 1, 0)
+  if @autumn.coat.white_count() > next_patch { sound.patch_turned(next_patch) }
+  if @autumn.passes.last() is some(pass) and end_of(pass.rest) == @autumn.tick { show_view(pass) }
+}
+
+// The rest of the frame's time is dropped, so that a slow screen can't skip past a hawk.
+fn show_view(pass: Pass) {
+  @part_tick = 0.0
+  @seconds_of_view = if pass.sight.verdict() == :unseen { 3.0 } else { 4.5 }
+  sound.hawk_passed(pass.sight.verdict())
 }

@@ -6,6 +6,7 @@ import ../hills
 import ../play
 import ../rules/autumn { most_escapes }
 import ../rules/calendar { date, day_count, last_tick, time_of }
+import ../sound
 import ./help { Help }
 
 fn share() {
@@ -52,6 +53,9 @@ pub view TopBar() {
         on.click={play.pause()}
       >
         <Icon name={icons.pause}/>
+      </button>
+      <button class="ghost icon" aria-label="Sound" aria-pressed={sound.is_on} data-tip="Sound" on.click={sound.toggle()}>
+        <Icon name={if sound.is_on { icons.volume_2 } else { icons.volume_x }}/>
       </button>
       <button
         class="ghost icon"

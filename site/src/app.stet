@@ -24,6 +24,7 @@ fn press(event: KeyEvent) {
     } else {
       play.pause()
     }
+    "f" | "F" if not event.repeat => play.toggle_hurry()
     else => {}
   }
 }

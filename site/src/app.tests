@@ -1,5 +1,5 @@
 import test_tabs { css, open_tab, wait }
-import ./helpers { begun, text_of, white_count }
+import ./helpers { begun, molt_for, text_of, white_count }
 
 with test_tabs
 
@@ -110,4 +110,15 @@ test "the sound stays off once it's been turned off" {
   tab.click("Sound")
   tab.reload()
   expect tab.attribute("Sound", "aria-pressed") == "false"
+}
+
+test "Faster speeds up the days and the molt alike" {
+  tab = begun()
+  wait(1s)
+  tab.press("f")
+  molt_for(tab, 4s)
+  expect text_of(tab, "#date") == "2 November, noon" and white_count(tab) == 25
+  tab.click("Faster")
+  molt_for(tab, 2s)
+  expect white_count(tab) == 30
 }

@@ -8,7 +8,7 @@ import ./sound
 
 const ticks_per_second = 20.0
 
-// Once she's all white there's nothing left to decide, so the days go by faster.
+// The days go this much faster on request, or once she's all white and there's nothing to decide.
 const hurry = 2.5
 
 pub type Phase = ready | playing | paused | over
@@ -16,6 +16,7 @@ pub type Phase = ready | playing | paused | over
 pub var autumn = Autumn(hills.seed)
 pub var scenery = Scenery(@autumn.season)
 pub var phase = Phase.ready
+pub var is_hurrying = false
 
 // How far the clock has got toward the next tick.
 pub var part_tick = 0.0
@@ -55,6 +56,7 @@ pub fn start_over() {
   @autumn = Autumn(hills.seed)
   @part_tick = 0.0
   @seconds_of_view = 0.0
+  @is_hurrying = false
   enter(:ready)
 }
 
@@ -69,6 +71,8 @@ task follow_address {
 pub fn resume() {
   if @phase is :ready | :paused { enter(:playing) }
 }
+
+pub fn toggle_hurry() { @is_hurrying = not @is_hurrying }
 
 pub fn pause() {
   if @phase == :playing { enter(:paused) }
@@ -104,7 +108,7 @@ fn advance(seconds: F64) {
     hills.record(@autumn)
     enter(:over)
   } else {
-    pace = if @autumn.coat.is_all_white() { hurry } else { 1.0 }
+    pace = if @is_hurrying or @autumn.coat.is_all_white() { hurry } else { 1.0 }
     run_ticks(seconds * ticks_per_second * pace)
   }
 }

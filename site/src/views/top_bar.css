@@ -20,5 +20,6 @@ h1 { font-size: 1.55rem; color: var(--gold); white-space: nowrap; }
 }
 
 @media (max-width: 30rem) {
+  .tools button { width: 2rem; min-width: 0; padding: 0; }
   #share span { display: none; }
 }

@@ -44,6 +44,9 @@ pub view TopBar() {
       >
         <Icon name={icons.link}/><span>"Hillside {hills.seed}"</span>
       </button>
+      <button class="ghost icon" aria-label="Faster" aria-pressed={play.is_hurrying} data-tip="Faster" data-tip-keys="F" on.click={play.toggle_hurry()}>
+        <Icon name={icons.fast_forward}/>
+      </button>
       <button
         class="ghost icon"
         aria-label="Pause"

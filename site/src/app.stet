@@ -13,9 +13,12 @@ import ./views/top_bar { TopBar }
 
 // During play, Space molts wherever the focus is. Enter still presses the other buttons.
 fn press(event: KeyEvent) {
-  if event.ctrl or event.meta or event.alt or event.in_text_field { return }
+  // While Command is down, a Mac doesn't report that other keys have been let go.
+  if event.key == "Meta" { play.release_all() }
+  if event.ctrl or event.meta or event.alt { return }
   match event.key {
-    " " if play.phase == :playing => {
+    // A Space that's left over from play mustn't press whichever button gets the focus next.
+    " " if play.phase == :playing or event.repeat => {
       event.prevent_default()
       if not event.repeat { play.hold(:key(" ")) }
     }

@@ -122,3 +122,47 @@ test "Faster speeds up the days and the molt alike" {
   molt_for(tab, 2s)
   expect white_count(tab) == 30
 }
+
+test "a Space that's still down when the game is paused doesn't resume it" {
+  tab = begun()
+  tab.key_down("space")
+  tab.click("Pause")
+  tab.key_repeat("space")
+  tab.key_up("space")
+  expect tab.is_visible("Paused")
+}
+
+test "the molt stops at the Command key, which can keep Space's release from being reported" {
+  tab = begun()
+  wait(1s)
+  tab.key_down("space")
+  wait(2s)
+  tab.key_down("meta")
+  wait(2s)
+  expect white_count(tab) == 5
+}
+
+test "a quick click or tap whitens exactly one patch" {
+  tab = begun()
+  tab.click("Hold to molt")
+  wait(1s)
+  expect white_count(tab) == 1
+  tab.tap("Hold to molt")
+  wait(1s)
+  expect white_count(tab) == 2
+}
+
+test "a touch that the browser cancels stops the molt" {
+  tab = begun()
+  wait(1s)
+  tab.finger_down("Hold to molt", 20.0, 20.0)
+  wait(2s)
+  tab.cancel_touch()
+  wait(2s)
+  expect white_count(tab) == 5
+}
+
+test "random clicks and keys break nothing" {
+  set_time_limit(120s)
+  begun().run_random_steps(40)
+}

@@ -29,26 +29,32 @@ pub live pass_on_show: Pass? = if @seconds_of_view > 0.0 { @autumn.passes.last()
 pub type Holder = pointer(Int) | key(Text)
 var holders = Set<Holder>()
 
-// The ticks of molting that are left from a click that can't be held.
+// Even the briefest press is good for one patch. These are the ticks that are left of that.
 var ticks_owed = 0
 
 pub live is_held = not @holders.is_empty() or @ticks_owed > 0
 
 pub fn hold(holder: Holder) {
-  if @phase == :playing { @holders.add(holder) }
+  if @phase != :playing { return }
+  @holders.add(holder)
+  molt_one_patch()
 }
 
 pub fn release(holder: Holder) { _ = @holders.swap_remove(holder) }
 
+pub fn release_all() {
+  @holders = Set<Holder>()
+  @ticks_owed = 0
+}
+
 pub fn molt_one_patch() {
-  if @phase == :playing and @pass_on_show is none { @ticks_owed += ticks_per_patch }
+  if @phase == :playing and @pass_on_show is none { @ticks_owed = ticks_per_patch }
 }
 
 // The molt can't be undone, so a press never lasts from one phase into another.
 fn enter(next: Phase) {
   @phase = next
-  @holders = Set<Holder>()
-  @ticks_owed = 0
+  release_all()
 }
 
 // Begins a new autumn with a new hare.

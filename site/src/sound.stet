@@ -49,6 +49,8 @@ pub fn hawk_passed(verdict: Verdict) {
   tone(:triangle, 2700.0, 1700.0, 1.2, loudness)
   tone(:triangle, 2760.0, 1730.0, 1.2, loudness)
   for beat in 0..heartbeats {
-    for lag in [0.3, 0.45] { tone(:sine, 95.0, 50.0, 0.16, 0.25, delay: F64(beat) * 0.48 + lag) }
+    for lag in [0.3, 0.45] {
+      tone(:sine, 95.0, 50.0, 0.16, 0.25, delay: F64(beat) * 0.48 + lag)
+    }
   }
 }

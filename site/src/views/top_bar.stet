@@ -44,7 +44,14 @@ pub view TopBar() {
       >
         <Icon name={icons.link}/><span>"Hillside {hills.seed}"</span>
       </button>
-      <button class="ghost icon" aria-label="Faster" aria-pressed={play.is_hurrying} data-tip="Faster" data-tip-keys="F" on.click={play.toggle_hurry()}>
+      <button
+        class="ghost icon"
+        aria-label="Faster"
+        aria-pressed={play.is_hurrying}
+        data-tip="Faster"
+        data-tip-keys="F"
+        on.click={play.toggle_hurry()}
+      >
         <Icon name={icons.fast_forward}/>
       </button>
       <button
@@ -57,7 +64,13 @@ pub view TopBar() {
       >
         <Icon name={icons.pause}/>
       </button>
-      <button class="ghost icon" aria-label="Sound" aria-pressed={sound.is_on} data-tip="Sound" on.click={sound.toggle()}>
+      <button
+        class="ghost icon"
+        aria-label="Sound"
+        aria-pressed={sound.is_on}
+        data-tip="Sound"
+        on.click={sound.toggle()}
+      >
         <Icon name={if sound.is_on { icons.volume_2 } else { icons.volume_x }}/>
       </button>
       <button

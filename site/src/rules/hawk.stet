@@ -160,3 +160,12 @@ pub proof fn judges_only_exposed_fur_on_nearby_ground(
 
   prove sight.ground == other_sight.ground
 }
+
+// A hare is never troubled when all the fur that shows has the color of all the ground around her.
+pub proof fn a_matching_hare_is_safe(sight: Sight, is_snowy: Bool) {
+  require sight.ground.all(spot => spot == is_snowy)
+  require every patch: PatchNumber {
+    if is_exposed(patch, sight.place.shelter) { sight.coat.is_white(patch) == is_snowy }
+  }
+  claim sight.verdict() == :unseen
+}

@@ -17,7 +17,7 @@ pub fn middle_of(place: Place) -> Point {
 }
 
 // The hill is painted twice, bare and under snow, and the snow's outline picks between the two.
-pub type Land { pub readonly outline: List<Point>, shape: Path2D, bare: Picture, snowy: Picture }
+pub type Land { pub readonly outline: List<Point>, shape: Path2D, bare: Picture, snowy: CanvasPattern? }
 
 pub fn Land.new(hillside: Hillside, edit rng: Rng) -> Land {
   outline = roll_outline(hillside, edit rng)
@@ -28,7 +28,7 @@ pub fn Land.new(hillside: Hillside, edit rng: Rng) -> Land {
     outline,
     shape,
     bare: paint_hill(shape, "#a3824f", "#77522e", [sketch_turf(outline, edit rng), copy stalks]),
-    snowy: paint_hill(shape, snow_white, snow_white, [sketch_drifts(outline, edit rng), stalks]),
+    snowy: paint_hill(shape, snow_white, snow_white, [sketch_drifts(outline, edit rng), stalks]).to_pattern(),
   }
 }
 
@@ -127,5 +127,6 @@ pub fn Land.draw(self, pen: Pen, snow: Path2D) {
   pen.translate(0, 2.5)
   fill(pen, snow, "#aebbd2")
   pen.restore()
-  @snowy.draw_within(pen, snow)
+  if @snowy is some(pattern) { pen.fill_style = pattern } else { pen.fill_style = snow_white }
+  pen.fill(snow, :nonzero)
 }

@@ -24,10 +24,9 @@ pub fn Picture.draw(self, pen: Pen) {
   pen.draw_image(@canvas, @corner.x, @corner.y, @size.x, @size.y)
 }
 
-// Draws just the part of the picture that's inside `shape`.
-pub fn Picture.draw_within(self, pen: Pen, shape: Path2D) {
-  pattern = pen.create_pattern(@canvas, "no-repeat") else return
+// The picture as a paint, for filling a shape with the part of it that lies there.
+pub fn Picture.to_pattern(self) -> CanvasPattern? {
+  pattern = try @canvas.get_context("2d")?.create_pattern(@canvas, "no-repeat")
   pattern.set_transform(a: 1.0 / @sharpness, d: 1.0 / @sharpness, e: @corner.x, f: @corner.y)
-  pen.fill_style = pattern
-  pen.fill(shape, :nonzero)
+  pattern
 }

@@ -24,6 +24,8 @@ body { background: var(--night); color: var(--ink); }
 h1, h2, h3, p { margin: 0; }
 h1, h2, h3 { font-family: var(--font-heading); font-weight: 600; letter-spacing: 0; }
 small { color: var(--faint); }
+button:not(.primary, .ghost, .plain) { background: var(--rule); }
+button:not(.primary, .ghost, .plain):hover { background: #44516a; }
 
 /* The game fills the window, with the hill as large as its shape allows. */
 .game {

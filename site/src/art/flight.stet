@@ -11,7 +11,7 @@ import ./sketch { Pen, fill, stroke }
 
 const ticks_to_arrive = 46.0
 const ticks_to_leave = 44.0
-const cruising_height = 175.0
+const cruising_height = 200.0
 
 // The hawk is `height` above `ground`, which is where its shadow falls.
 pub data Flight { ground: Point, height: F64, facing: F64, wingspread: F64 }
@@ -33,7 +33,7 @@ fn glide(hillside: Hillside, rest: Rest, now: F64) -> Flight {
   ticks = now - F64(end_of(rest))
   Flight {
     ground: place + at(facing * ticks * (8.0 + ticks.abs() * 0.45), 0.0),
-    height: cruising_height + ticks * ticks * 0.05,
+    height: cruising_height + ticks * ticks * 0.1,
     facing,
     wingspread: 0.6 + 0.1 * (now * 0.35).sin(),
   }

@@ -17,7 +17,12 @@ pub fn middle_of(place: Place) -> Point {
 }
 
 // The hill is painted twice, bare and under snow, and the snow's outline picks between the two.
-pub type Land { pub readonly outline: List<Point>, shape: Path2D, bare: Picture, snowy: CanvasPattern? }
+pub type Land {
+  pub readonly outline: List<Point>,
+  shape: Path2D,
+  bare: Picture,
+  snowy: CanvasPattern?,
+}
 
 pub fn Land.new(hillside: Hillside, edit rng: Rng) -> Land {
   outline = roll_outline(hillside, edit rng)
@@ -28,7 +33,8 @@ pub fn Land.new(hillside: Hillside, edit rng: Rng) -> Land {
     outline,
     shape,
     bare: paint_hill(shape, "#a3824f", "#77522e", [sketch_turf(outline, edit rng), copy stalks]),
-    snowy: paint_hill(shape, snow_white, snow_white, [sketch_drifts(outline, edit rng), stalks]).to_pattern(),
+    snowy: paint_hill(shape, snow_white, snow_white, [sketch_drifts(outline, edit rng), stalks])
+      .to_pattern(),
   }
 }
 

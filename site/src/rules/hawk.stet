@@ -167,5 +167,6 @@ pub proof fn a_matching_hare_is_safe(sight: Sight, is_snowy: Bool) {
   require every patch: PatchNumber {
     if is_exposed(patch, sight.place.shelter) { sight.coat.is_white(patch) == is_snowy }
   }
+
   claim sight.verdict() == :unseen
 }

@@ -18,7 +18,7 @@ pub view Welcome() {
     <h2>"When should a hare turn white?"</h2>
     <p>
       "Snow will come and go for {day_count} days, and hawks look for fur that doesn't match the ground. "
-      "Hold the button to whiten her, a patch at a time. "
+      "Hold the button to whiten her, a patch at a time, but choose your moment. "
       <strong>"No patch can turn brown again."</strong>
     </p>
     if hills.is_link_broken {

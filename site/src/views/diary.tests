@@ -23,7 +23,8 @@ test "each hawk is written up, and its view can be opened again as it was" {
   tab.click(css(".diary .outcome-unseen button"))
   expect text_of(tab, "dialog .figures") == "0 of 21 exposed patches stood out"
 
-  // Her far ear was still brown then.
+  // Her far ear was still brown then, and so was the ground below her, which has since had snow.
+  expect shade_at(tab, "dialog canvas", 0.46, 0.78) == :brown
   expect shade_at(tab, "dialog canvas", 0.665, 0.36) == :brown
 
   // The game can't be resumed from behind the dialog.

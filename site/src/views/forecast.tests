@@ -14,6 +14,9 @@ test "the forecast gives a range for each of the next four days, and draws it" {
   third = ".days li:nth-child(3)"
   expect tab.attribute(css("{third} .certain"), "points") == "26,2 34,2 39,12 21,12"
   expect tab.attribute(css("{third} .possible"), "points") == "26,2 34,2 47,25 13,25"
+
+  // Half of the ground around the long grass, her first stop, is white at 13 cm.
+  expect tab.attribute(css("{third} circle:first-of-type"), "cy") == "24"
 }
 
 test "the forecast moves on and narrows, and the snow arrives" {

@@ -1,5 +1,5 @@
 import test_tabs { open_tab }
-import ../helpers { begun, molt_for, text_of }
+import ../helpers { begun, molt_for, shade_at, text_of }
 
 with test_tabs
 
@@ -25,4 +25,8 @@ test "on bare ground, each place counts just the white fur that it shows" {
   molt_for(tab, 4s)
   expect text_of(tab, ".advice small") == "12 stand out | 12 stand out | 5 stand out"
   expect text_of(tab, ".advice strong") == "Danger | Danger | Risky"
+
+  // Her cheek is marked in the picture of the boulder, and is behind the spruce in the last one.
+  expect shade_at(tab, ".places li:first-child canvas", 0.76, 0.515) == :marked
+  expect shade_at(tab, ".places li:last-child canvas", 0.76, 0.515) == :other
 }

@@ -22,11 +22,7 @@ fn press(event: KeyEvent) {
       event.prevent_default()
       if not event.repeat { play.hold(:key(" ")) }
     }
-    "p" | "P" if not event.repeat => if play.phase == :paused {
-      play.resume()
-    } else {
-      play.pause()
-    }
+    "p" | "P" if not event.repeat => play.toggle_pause()
     "f" | "F" if not event.repeat => play.toggle_hurry()
     else => {}
   }
@@ -54,7 +50,7 @@ view Page() {
     <aside>
       <Forecast/>
       <Round/>
-      <Diary/>
+      <Diary key={play.autumn.season.seed}/>
     </aside>
     <toasts.ToastList/>
     <tooltips.Tooltips/>

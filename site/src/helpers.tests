@@ -1,8 +1,8 @@
 import test_tabs { BrowserTab, css, open_tab, wait }
 
-// Opens a hillside and begins. At four frames a second, each frame is exactly five ticks.
-pub fn begun(address: Str = "/") -> BrowserTab {
-  tab = open_tab(address)
+// Opens the first hillside and begins. At four frames a second, each frame is exactly five ticks.
+pub fn begun() -> BrowserTab {
+  tab = open_tab("/")
   tab.set_frame_rate(4)
   tab.click("Begin the autumn")
   tab

@@ -78,12 +78,15 @@ pub fn resume() {
   if @phase is :ready | :paused { enter(:playing) }
 }
 
-pub fn toggle_hurry() { @is_hurrying = not @is_hurrying }
-
 pub fn pause() {
   if @phase == :playing { enter(:paused) }
 }
 
+pub fn toggle_pause() {
+  if @phase == :paused { resume() } else { pause() }
+}
+
+pub fn toggle_hurry() { @is_hurrying = not @is_hurrying }
 pub fn end_view() { @seconds_of_view = 0.0 }
 
 // A key that's let go in another window is never reported.

@@ -1,4 +1,4 @@
-import test_tabs { css, wait }
+import test_tabs { css, open_tab, wait }
 import ../helpers { begun, molt_for, shade_at, text_of }
 
 with test_tabs
@@ -32,4 +32,16 @@ test "each hawk is written up, and its view can be opened again as it was" {
   wait(5s)
   tab.click("Close")
   expect tab.is_visible("Paused") and text_of(tab, "#date") == "3 November, evening"
+}
+
+test "going back to another hillside closes a hawk's view that was open" {
+  tab = open_tab("/")
+  tab.set_frame_rate(4)
+  tab.click("Another hillside")
+  tab.click("Begin the autumn")
+  wait(18s)
+  tab.click(css(".diary li button"))
+  expect tab.count(css("dialog .hawk-view")) == 1
+  tab.back()
+  expect tab.count(css("dialog .hawk-view")) == 0 and text_of(tab, "#share") == "Hillside 1"
 }

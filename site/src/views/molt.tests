@@ -1,0 +1,161 @@
+import test_tabs { BrowserTab, becomes_true, css, wait }
+import ../helpers { begun, text_of, white_count }
+
+with test_tabs
+
+type Means = space | enter | mouse | finger
+
+fn tap(tab: BrowserTab, means: Means) {
+  match means {
+    :space | :enter => tab.press(means.name)
+    :mouse => tab.click("Hold to molt")
+    :finger => tab.tap("Hold to molt")
+  }
+}
+
+// Returns just after the last tap.
+fn tap_times(tab: BrowserTab, count: Int, apart: Duration, means: Means = :space) {
+  for i in 0..count {
+    if i > 0 { wait(apart) }
+    tap(tab, means)
+  }
+}
+
+fn says_whitening(tab: BrowserTab) -> Bool { text_of(tab, "#hold small").starts_with("Whitening") }
+fn shows_hawk(tab: BrowserTab) -> Bool { tab.count(css(".hawk-view")) == 1 }
+
+// Begins, and lets this much time go by. From then on there's a frame for each tick.
+fn playing_at(time: Duration) -> BrowserTab {
+  tab = begun()
+  wait(time)
+  tab.set_frame_rate(20)
+  tab
+}
+
+test "five quick taps turn five patches" {
+  (means, apart) =
+    each((Means.space, 150ms), (Means.enter, 150ms), (Means.mouse, 200ms), (Means.finger, 200ms))
+  tab = begun()
+  tap_times(tab, 5, apart, means: means)
+  wait(3s)
+  expect white_count(tab) == 5
+  wait(5s)
+  expect white_count(tab) == 5
+}
+
+test "quick taps wait their turn, and the button says that she's whitening until they're done" {
+  tab = playing_at(0s)
+  tap_times(tab, 5, 100ms)
+  wait(600ms)
+  expect white_count(tab) == 2 and says_whitening(tab)
+  wait(2s)
+  expect white_count(tab) == 5 and not says_whitening(tab)
+}
+
+test "waiting taps are grown sooner when the days are hurrying" {
+  tab = playing_at(1s)
+  tab.press("f")
+  tap_times(tab, 10, 0s)
+  wait(1s)
+  expect white_count(tab) == 6
+  wait(1s)
+  expect white_count(tab) == 10
+}
+
+test "a pause drops the taps that are waiting, and keeps the fur that has grown" {
+  tab = playing_at(0s)
+  tap_times(tab, 5, 100ms)
+  wait(600ms)
+  tab.press("p")
+  tab.click("Resume")
+  wait(3s)
+  expect white_count(tab) == 2
+  tap(tab, :space)
+  wait(1s)
+  expect white_count(tab) == 3
+}
+
+test "starting over or changing hillside drops the taps that are waiting" {
+  tab = begun()
+  tab.visit("/?hill=7")
+  tab.click("Another hillside")
+  tab.click("Begin the autumn")
+  tap_times(tab, 5, 100ms)
+  if each(true, false) {
+    tab.click("Pause")
+    tab.click("Start over")
+  } else {
+    tab.back()
+  }
+
+  tab.click("Begin the autumn")
+  wait(2s)
+  expect white_count(tab) == 0
+}
+
+test "time spent holding counts toward the taps that are waiting" {
+  tab = playing_at(0s)
+  tap_times(tab, 3, 100ms)
+  wait(100ms)
+  tab.key_down("space")
+  wait(2s)
+  tab.key_up("space")
+  expect white_count(tab) == 5
+  wait(3s)
+  expect white_count(tab) == 5
+}
+
+test "a key's auto-repeat isn't a press" {
+  tab = begun()
+  key = each("space", "enter")
+  tab.key_down(key)
+  for _ in 0..5 { tab.key_repeat(key) }
+  tab.key_up(key)
+  wait(3s)
+  expect white_count(tab) == 1
+}
+
+test "the Command key doesn't drop the taps that are waiting" {
+  tab = begun()
+  tap_times(tab, 3, 100ms)
+  tab.press("meta")
+  wait(2s)
+  expect white_count(tab) == 3
+}
+
+test "the Command key doesn't let go of a button that a finger is holding" {
+  tab = playing_at(1s)
+  tab.finger_down("Hold to molt", 20.0, 20.0)
+  tab.press("meta")
+  wait(1s)
+  expect white_count(tab) == 2 and says_whitening(tab)
+}
+
+// On the first hillside, a hawk comes after 16.8 seconds, and its view lasts for three.
+
+test "taps wait through a hawk's view, and those that are made during it do nothing" {
+  tab = playing_at(16s)
+  wait(200ms)
+  tap_times(tab, 5, 100ms)
+  wait(500ms)
+  expect text_of(tab, ".hawk-view .figures") == "1 of 21 exposed patches stood out"
+  tap_times(tab, 2, 100ms)
+  while shows_hawk(tab) {
+    expect white_count(tab) == 1
+    wait(250ms)
+  }
+
+  wait(3s)
+  expect white_count(tab) == 5
+}
+
+test "a press that begins during a hawk's view and outlasts it is worth one patch" {
+  tab = playing_at(17500ms)
+  expect shows_hawk(tab)
+  tab.key_down("space")
+  if each(true, false) { tab.click("Go on") }
+  expect becomes_true(3s, () => not shows_hawk(tab))
+  tab.key_up("space")
+  wait(2s)
+  expect white_count(tab) == 1
+}

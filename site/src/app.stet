@@ -14,7 +14,7 @@ import ./views/top_bar { TopBar }
 // During play, Space molts wherever the focus is. Enter still presses the other buttons.
 fn press(event: KeyEvent) {
   // While Command is down, a Mac doesn't report that other keys have been let go.
-  if event.key == "Meta" { play.release_all() }
+  if event.key == "Meta" { play.release_keys() }
   if event.ctrl or event.meta or event.alt { return }
   match event.key {
     // A Space that's left over from play mustn't press whichever button gets the focus next.

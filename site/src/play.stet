@@ -2,8 +2,8 @@
 import ./art/scene { Scenery }
 import ./hills
 import ./rules/autumn { Autumn, Pass }
+import ./rules/button { Button, Holder }
 import ./rules/calendar { end_of }
-import ./rules/coat { ticks_per_patch }
 import ./sound
 
 const ticks_per_second = 20.0
@@ -25,36 +25,25 @@ pub var part_tick = 0.0
 var seconds_of_view = 0.0
 pub live pass_on_show: Pass? = if @seconds_of_view > 0.0 { @autumn.passes.last() } else { none }
 
-// What's holding the button down. She molts until they've all let go.
-pub type Holder = pointer(Int) | key(Text)
-var holders = Set<Holder>()
-
-// Even the briefest press is good for one patch. These are the ticks that are left of that.
-var ticks_owed = 0
-
-pub live is_held = not @holders.is_empty() or @ticks_owed > 0
+var button = Button()
+pub live is_molting = @button.is_molting()
 
 pub fn hold(holder: Holder) {
   if @phase != :playing { return }
-  @holders.add(holder)
-  molt_one_patch()
+  if @pass_on_show is none { @button.press(holder) } else { @button.press_during_view(holder) }
 }
 
-pub fn release(holder: Holder) { _ = @holders.swap_remove(holder) }
-
-pub fn release_all() {
-  @holders = Set<Holder>()
-  @ticks_owed = 0
-}
+pub fn release(holder: Holder) { @button.release(holder) }
+pub fn release_keys() { @button.release_keys() }
 
 pub fn molt_one_patch() {
-  if @phase == :playing and @pass_on_show is none { @ticks_owed = ticks_per_patch }
+  if @phase == :playing and @pass_on_show is none { @button.tap() }
 }
 
 // The molt can't be undone, so a press never lasts from one phase into another.
 fn enter(next: Phase) {
   @phase = next
-  release_all()
+  @button = Button()
 }
 
 // Begins a new autumn with a new hare.
@@ -132,8 +121,7 @@ fn run_ticks(ticks: F64) {
 
 fn run_tick() {
   next_patch = @autumn.coat.white_count()
-  @autumn.step(@is_held)
-  @ticks_owed = max(@ticks_owed - 1, 0)
+  @button.step(edit @autumn)
   if @autumn.coat.white_count() > next_patch { sound.patch_turned(next_patch) }
   if @autumn.passes.last() is some(pass) and end_of(pass.rest) == @autumn.tick { show_view(pass) }
 }

@@ -57,7 +57,7 @@ view Meter(coat: Coat) {
 
 view HoldButton() {
   live turning = play.autumn.coat.turning_part()
-  live is_whitening = play.is_held and @turning is not none and play.pass_on_show is none
+  live is_whitening = play.is_molting and @turning is not none and play.pass_on_show is none
 
   <button
     id="hold"

@@ -1,3 +1,4 @@
+import random
 import test_tabs { BrowserTab, becomes_true, css, wait }
 import ../helpers { begun, text_of, white_count }
 
@@ -158,4 +159,56 @@ test "a press that begins during a hawk's view and outlasts it is worth one patc
   tab.key_up("space")
   wait(2s)
   expect white_count(tab) == 1
+}
+
+fn go_down(tab: BrowserTab, means: Means) {
+  match means {
+    :space => tab.key_down("space")
+    :enter => {
+      tab.focus("Hold to molt")
+      tab.key_down("enter")
+    }
+    :mouse => {
+      tab.point_at("Hold to molt", 20.0, 20.0)
+      tab.pointer_down()
+    }
+    :finger => tab.finger_down("Hold to molt", 20.0, 20.0)
+  }
+}
+
+fn come_up(tab: BrowserTab, means: Means) {
+  match means {
+    :space | :enter => tab.key_up(means.name)
+    :mouse => tab.pointer_up()
+    :finger => tab.finger_up()
+  }
+}
+
+// No press here lasts as long as a patch takes, so holding adds nothing to the count.
+test "any run of short presses turns a patch for each, and no faster than holding would" {
+  set_time_limit(120s)
+  var rng = random.new(each(1..=6))
+  tab = begun()
+  wait(14s)
+
+  var presses = 0, time = 0s
+  while time < 14s and presses < 30 {
+    // Up to three kinds of press overlap, and the Command key may interrupt them.
+    var together = [Means.space, :enter, if rng.chance(0.5) { :mouse } else { :finger }]
+    rng.shuffle(edit together)
+    count = rng.between(1, 3)
+    (length, gap) = (250ms * rng.below(2), 250ms * rng.below(3))
+    began_in_view = shows_hawk(tab)
+    for means in together[..count] { go_down(tab, means) }
+    wait(length)
+    if rng.below(4) == 0 { tab.press("meta") }
+    for means in together[..count] { come_up(tab, means) }
+    if not (began_in_view and shows_hawk(tab)) { presses += count }
+    wait(gap)
+    time += length + gap
+    expect white_count(tab) <= presses and 400ms * white_count(tab) <= time
+  }
+
+  expect becomes_true(30s, () => not shows_hawk(tab) and not says_whitening(tab))
+  expect white_count(tab) == presses
 }

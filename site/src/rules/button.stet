@@ -1,0 +1,91 @@
+// The one button, which turns presses into ticks of molting.
+import ./autumn { Autumn }
+import ./body { patch_count }
+import ./coat { Coat, full_growth, ticks_per_patch }
+
+// What's holding the button down. She molts until they've all let go.
+pub type Holder = pointer(Int) | key(Text)
+
+pub type Button {
+  holders: Set<Holder>,
+  // Even the briefest press is good for one patch. These are the ticks that are left of that.
+  ticks_owed: Int where it >= 0,
+}
+
+pub fn Button.new() -> Button {
+  claim not result.is_molting()
+
+  Button { holders: Set(), ticks_owed: 0 }
+}
+
+pub fn Button.is_molting(self) -> Bool { not @holders.is_empty() or @ticks_owed > 0 }
+
+// How many white patches a coat will end with, if the button is let go and play goes on.
+spec fn Button.promised(self, coat: Coat) -> Int {
+  min((coat.growth + @ticks_owed) / ticks_per_patch, patch_count)
+}
+
+// Each tap is worth one more patch, whatever is already waiting and however much fur has grown.
+pub fn Button.tap(edit self) {
+  claim every coat: Coat { @promised(coat) == min(old @promised(coat) + 1, patch_count) }
+  claim identical(@holders, old @holders)
+
+  @ticks_owed = ticks_per_patch
+}
+
+pub fn Button.press(edit self, holder: Holder) {
+  claim every coat: Coat { @promised(coat) == min(old @promised(coat) + 1, patch_count) }
+  claim @holders.has(holder)
+
+  @holders.add(holder)
+  @tap()
+}
+
+pub fn Button.press_during_view(edit self, holder: Holder) {
+  claim @ticks_owed == old @ticks_owed
+
+  @holders.add(holder)
+}
+
+pub fn Button.release(edit self, holder: Holder) {
+  claim @ticks_owed == old @ticks_owed
+  claim every other: Holder {
+    @holders.has(other) == (old @holders.has(other) and other != holder)
+  }
+
+  _ = @holders.swap_remove(holder)
+}
+
+pub fn Button.release_keys(edit self) {
+  claim @ticks_owed == old @ticks_owed
+  claim every holder: Holder {
+    @holders.has(holder) == (old @holders.has(holder) and holder is :pointer(_))
+  }
+
+  @holders.clear()
+  @ticks_owed = 0
+}
+
+// Lets one tick of the autumn go by.
+pub fn Button.step(edit self, edit autumn: Autumn) {
+  spec before = old autumn.coat
+  spec can_grow = not old autumn.is_over() and before.growth < full_growth
+  spec is_asked = not old @holders.is_empty() or old @ticks_owed > 0
+
+  // She molts at one pace while the button is down or a tap is waiting, and at no other time.
+  claim autumn.coat.growth == before.growth + if can_grow and is_asked { 1 } else { 0 }
+
+  // Time spent holding counts toward what's waiting.
+  claim @ticks_owed == max(old @ticks_owed - 1, 0)
+
+  // No tap is lost as time goes by, and no patch comes unasked.
+  claim if can_grow { @promised(autumn.coat) >= (old self).promised(before) }
+  claim if can_grow and @holders.is_empty() {
+    @promised(autumn.coat) == (old self).promised(before)
+  }
+
+  claim identical(@holders, old @holders)
+
+  autumn.step(@is_molting())
+  @ticks_owed = max(@ticks_owed - 1, 0)
+}

@@ -12,8 +12,9 @@ It's written in Stet, whose pages are experimental. It has been tried only in Ch
 
 ## How to play
 
-- Hold **Hold to molt**, or Space. A tap turns one patch, and all 40 take a little over two days.
-  P pauses, and F makes the days go faster. An autumn takes about three minutes.
+- Hold **Hold to molt**, or Space. A tap turns one patch, and quick taps wait their turn. All 40
+  take a little over two days. P pauses, and F makes the days go faster. An autumn takes about
+  three minutes.
 - The **forecast** gives a range of snow for each of the next four days. Snow settles from the
   summit down, and the dots on each little hill are her resting places.
 - **Her daily round** says which fur each shelter shows, and what a hawk would make of her there
@@ -47,11 +48,21 @@ The first three are the brief's. They're kept in site/src/rules, which has no va
 5. **Every autumn can be got through without a chase.** Seasons are drawn from the seed until the
    safest molt has no chase and spends a while half changed, so this is checked for every season.
    *Only tested:* that this molt can really be played, and that the drawing of seasons ends.
+6. **Each tap is worth one patch,** unless play is stopped first or she's already all white.
+   *Proved:* a press adds one to the white patches that she'll end with, whatever is waiting
+   already, and neither letting go nor time going by takes one away. *Only tested:* that each key
+   press, click and touch reaches the button once, what a press does during a hawk's view, and that
+   stopping play drops the taps that are waiting.
+7. **However you press, she never whitens faster than with the button held down.**
+   *Proved:* until she's all white or the autumn ends, each tick grows the same amount of fur while
+   the button is down or a tap is waiting, and none otherwise. *Only tested:* how fast the ticks
+   come, which makes a patch take 0.4 seconds, or less when the days are hurrying.
 
-Nothing about the pictures, the words or the controls is proved. Tests check that the snow is drawn
-on the spots that hawks take for snow, and that each shelter's outline covers the middles of just
-the patches that it hides. Page tests play whole autumns, interrupt presses, and read back figures
-and pixels. No test listens to the sounds, or sends the bare click that a screen reader may send.
+Nothing about the pictures, the words or the page's handlers is proved. Tests check that the snow is
+drawn on the spots that hawks take for snow, and that each shelter's outline covers the middles of
+just the patches that it hides. Page tests play whole autumns, interrupt presses, and read back
+figures and pixels. No test listens to the sounds, or sends the bare click that a screen reader may
+send.
 
 ## What the brief left open
 
@@ -59,7 +70,13 @@ and pixels. No test listens to the sounds, or sends the bare click that a screen
   five spots nearest to it have its color. If 4 patches stand out the hawk looks again, and if 10
   do it dives.
 - She survives three dives, and the fourth ends the autumn.
-- She can't molt while a hawk's view is showing, since the clock is stopped.
+- Every press is worth one patch, but a key's auto-repeat isn't a press. Time spent holding counts
+  toward whatever is waiting, and the button says that she's whitening until it's all grown.
+- She can't molt while a hawk's view is showing, since the clock is stopped, so the button doesn't
+  say that she is. Taps that were waiting are grown afterward. A press that begins during the view
+  counts only if it's still down when the view closes.
+- Pausing, starting over or changing hillside drops the taps that are waiting. Opening the help or a
+  diary entry pauses, and so does leaving the window. A pause keeps the fur that has grown.
 - Once she's all white, the days go faster by themselves.
 - The best autumn is the one with the fewest escapes, and then the most hawks that never saw her.
 
@@ -67,10 +84,10 @@ and pixels. No test listens to the sounds, or sends the bare click that a screen
 
 | In site/src | |
 |-|-|
-| rules/ | The coat, weather, hillside, hawks and diary, as plain values and functions |
+| rules/ | The coat, button, weather, hillside, hawks and diary, as plain values and functions |
 | art/ | Drawing on the canvas |
 | views/ | The parts of the page, each with its styles and its page tests |
-| play.stet, hills.stet, sound.stet | The clock and the button, the address and the scores, and the sounds |
+| play.stet, hills.stet, sound.stet | The clock, the address and the scores, and the sounds |
 
 The page uses Stet's look, icons, dialog, toasts and tooltips. It leaves widgets/shortcuts, which
 hears presses but not releases, and the main key here is held. It leaves extra/data_table, since the

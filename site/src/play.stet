@@ -40,7 +40,7 @@ pub fn molt_one_patch() {
   if @phase == :playing and @pass_on_show is none { @button.tap() }
 }
 
-// The molt can't be undone, so a press never lasts from one phase into another.
+// The molt can't be undone, so no press or waiting tap lasts from one phase into another.
 fn enter(next: Phase) {
   @phase = next
   @button = Button()
@@ -76,7 +76,11 @@ pub fn toggle_pause() {
 }
 
 pub fn toggle_hurry() { @is_hurrying = not @is_hurrying }
-pub fn end_view() { @seconds_of_view = 0.0 }
+
+pub fn end_view() {
+  @seconds_of_view = 0.0
+  @button.end_view()
+}
 
 // A key that's let go in another window is never reported.
 task pause_when_left {
@@ -102,6 +106,7 @@ task keep_time {
 fn advance(seconds: F64) {
   if @seconds_of_view > 0.0 {
     @seconds_of_view -= seconds
+    if @seconds_of_view <= 0.0 { end_view() }
   } else if @autumn.is_over() {
     hills.record(@autumn)
     enter(:over)

@@ -8,14 +8,18 @@ pub type Holder = pointer(Int) | key(Text)
 
 pub type Button {
   holders: Set<Holder>,
-  // Even the briefest press is good for one patch. These are the ticks that are left of that.
+  // The holders that went down during the hawk's view that's showing. They haven't counted yet.
+  early: Set<Holder>,
+  // Each press adds a patch's worth of ticks, and each tick of molting takes one off.
   ticks_owed: Int where it >= 0,
 }
+  // A press that's let go during a hawk's view is never counted.
+  claim every holder in @early { @holders.has(holder) }
 
 pub fn Button.new() -> Button {
-  claim not result.is_molting()
+  claim not result.is_molting() and result.early.is_empty()
 
-  Button { holders: Set(), ticks_owed: 0 }
+  Button { holders: Set(), early: Set(), ticks_owed: 0 }
 }
 
 pub fn Button.is_molting(self) -> Bool { not @holders.is_empty() or @ticks_owed > 0 }
@@ -30,7 +34,7 @@ pub fn Button.tap(edit self) {
   claim every coat: Coat { @promised(coat) == min(old @promised(coat) + 1, patch_count) }
   claim identical(@holders, old @holders)
 
-  @ticks_owed = ticks_per_patch
+  @ticks_owed += ticks_per_patch
 }
 
 pub fn Button.press(edit self, holder: Holder) {
@@ -41,10 +45,24 @@ pub fn Button.press(edit self, holder: Holder) {
   @tap()
 }
 
+// This press counts only if it's still down when the view closes.
 pub fn Button.press_during_view(edit self, holder: Holder) {
   claim @ticks_owed == old @ticks_owed
+  claim @holders.has(holder) and @early.has(holder)
 
   @holders.add(holder)
+  @early.add(holder)
+}
+
+pub fn Button.end_view(edit self) {
+  claim every coat: Coat {
+    @promised(coat) == min(old @promised(coat) + old @early.size, patch_count)
+  }
+
+  claim @early.is_empty() and identical(@holders, old @holders)
+
+  @ticks_owed += @early.size * ticks_per_patch
+  @early.clear()
 }
 
 pub fn Button.release(edit self, holder: Holder) {
@@ -53,7 +71,8 @@ pub fn Button.release(edit self, holder: Holder) {
     @holders.has(other) == (old @holders.has(other) and other != holder)
   }
 
-  _ = @holders.swap_remove(holder)
+  @holders.swap_remove(holder)
+  @early.swap_remove(holder)
 }
 
 pub fn Button.release_keys(edit self) {
@@ -62,8 +81,8 @@ pub fn Button.release_keys(edit self) {
     @holders.has(holder) == (old @holders.has(holder) and holder is :pointer(_))
   }
 
-  @holders.clear()
-  @ticks_owed = 0
+  @holders.retain(holder => holder is :pointer(_))
+  @early.retain(holder => holder is :pointer(_))
 }
 
 // Lets one tick of the autumn go by.

@@ -10,7 +10,8 @@ pub view Help(on.close) {
       <dt>"Hold to molt"</dt>
       <dd>
         "Hold the button, or Space, and white fur spreads from her ears and feet toward her back. "
-        "A tap turns one patch, a whole coat takes over two days, and none of it can be undone. "
+        "A tap turns one patch, and quick taps wait their turn. "
+        "A whole coat takes over two days, and none of it can be undone. "
         "P pauses, and F makes the days go faster."
       </dd>
       <dt>"Read the forecast"</dt>

@@ -189,6 +189,7 @@ test "any run of short presses turns a patch for each, and no faster than holdin
   set_time_limit(120s)
   var rng = random.new(each(1..=6))
   tab = begun()
+  tab.resize(844, 390)  // A small window is quicker to paint.
   wait(14s)
 
   var presses = 0, time = 0s

@@ -1,4 +1,6 @@
+import ./calendar { noon_of }
 import ./hillside { made_up }
+import ./season { Season }
 
 fn sight_on(hillside: Hillside, white: Int) -> Sight {
   look(Coat.with_white(white), hillside, hillside.round[0], 100)
@@ -47,3 +49,24 @@ test "snow over the rest of the hill doesn't help a white hare on a bare spot" {
 
 expect [3, 4, 9, 10].map(glare => verdict_for(glare))
   == [:unseen, :second_look, :second_look, :chase]
+
+// The positions in the ring that count for a patch, by README.md's words.
+fn spots_by_readme(patch: PatchNumber) -> List<Int> {
+  (x, y) = (patches[patch].x, patches[patch].y)
+  List
+    .filled_by(24, i => i)
+    .sorted_by(i => (ring[i].across * 10 - x).pow(2) + (ring[i].down * 10 - y).pow(2))[..5]
+}
+
+fn glare_by_readme(sight: Sight) -> Int {
+  patch_numbers.count(patch => {
+    matches = spots_by_readme(patch).count(i => sight.ground[i] == sight.coat.is_white(patch))
+    is_exposed(patch, sight.place.shelter) and matches < 2
+  })
+}
+
+test "README.md's rule gives the hawk's count at noon on 5 November, on the first hillside" {
+  sight = Season(1).sight_at(noon_of(4), Coat.with_white(4))
+  expect sight.glare() == 3 and sight.exposed_count() == 12 and sight.verdict() == :unseen
+  expect glare_by_readme(sight) == 3
+}

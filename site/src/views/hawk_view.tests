@@ -1,4 +1,4 @@
-import test_tabs { css, wait }
+import test_tabs { becomes_true, css, wait }
 import ../helpers { begun, molt_for, shade_at, text_of, white_count }
 
 with test_tabs
@@ -41,4 +41,17 @@ test "a hawk's view can be paused, or cut short" {
   tab.click("Go on")
   wait(1s)
   expect tab.count(css(".hawk-view")) == 0 and text_of(tab, "#date") == "3 November, noon"
+}
+
+test "a hawk on mottled ground lets some white patches blend in" {
+  set_time_limit(120s)
+  tab = begun()
+  for _ in 0..4 {
+    tab.press("space")
+    wait(1s)
+  }
+
+  expect becomes_true(50s, () => text_of(tab, ".hawk-view small").ends_with("5 November, noon"))
+  expect white_count(tab) == 4 and text_of(tab, ".hawk-view h2") == "Unseen"
+  expect text_of(tab, ".hawk-view .figures") == "3 of 12 exposed patches stood out"
 }

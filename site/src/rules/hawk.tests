@@ -70,3 +70,15 @@ test "README.md's rule gives the hawk's count at noon on 5 November, on the firs
   expect sight.glare() == 3 and sight.exposed_count() == 12 and sight.verdict() == :unseen
   expect glare_by_readme(sight) == 3
 }
+
+// With only two spots of its color, a patch blends in just when both of them count.
+test "the spots that count for each patch are the ones that README.md gives" {
+  (patch, is_white) = (each(0..patch_count), each(true, false))
+  spots = spots_by_readme(patch)
+  for one in 0..ring_size {
+    for other in 0..one {
+      ground = List.filled_by(ring_size, i => (i == one or i == other) == is_white)
+      expect blends_in(patch, is_white, ground) == (spots.has(one) and spots.has(other))
+    }
+  }
+}

@@ -37,11 +37,13 @@ The first three are the brief's. They're kept in site/src/rules, which has no va
    *Proved:* its verdict is the same however you change hidden fur, or ground that's more than nine
    grid steps from the middle of the hare, who is 13 long. On ground of one color, the patches that
    stand out are exactly the exposed ones of the other color, and if there are none she's unseen.
-   *Only tested:* which patches each shelter exposes, and how mottled ground is judged.
+   *Only tested:* which patches each shelter exposes, and how mottled ground is judged. A test
+   reads the table of spots below, and checks it against the hawk for every patch.
 3. **The weather is fixed by the seed, and never reacts to the coat.**
    *Proved:* play never changes the season, which holds the weather, the hillside and the hawks'
    times, and two hares in one season have the same snow at the same moment. The compiler checks
-   that a season is made from its seed and nothing else.
+   that a season is made from its seed and nothing else. *Only tested,* on six hillsides: that the
+   snow, the hawks and the verdicts stay the same from one version of the page to the next.
 4. **The forecast is vague but honest.**
    *Proved:* each range holds that day's depth at noon, and is at most 5 cm wide for tomorrow and
    3 cm wider for each day after. *Only tested:* that a range only narrows as its day comes nearer.
@@ -66,9 +68,9 @@ send.
 
 ## What the brief left open
 
-- A hawk looks at a ring of 24 spots around her. An exposed patch blends in if at least two of the
-  five spots nearest to it have its color. If 4 patches stand out the hawk looks again, and if 10
-  do it dives.
+- A hawk looks at a ring of 24 spots around her. An exposed patch blends in if at least two of its
+  five spots, which are given below, have its color. If 4 patches stand out the hawk looks again,
+  and if 10 do it dives.
 - She survives three dives, and the fourth ends the autumn.
 - Every press is worth one patch, but a key's auto-repeat isn't a press. Time spent holding counts
   toward whatever is waiting, and the button says that she's whitening until it's all grown.
@@ -79,6 +81,26 @@ send.
   diary entry pauses, and so does leaving the window. A pause keeps the fur that has grown.
 - Once she's all white, the days go faster by themselves.
 - The best autumn is the one with the fewest escapes, and then the most hawks that never saw her.
+
+### Which five spots count for a patch
+
+They're the one spot that's nearest to the patch's middle, and the two on each side of that spot
+along the ring. These aren't always the five nearest to the patch.
+
+A hawk's view draws the spots as dots. Number them clockwise from 1 to 24, starting with the middle
+one of the five along the top. Number the patches in the order in which they whiten. If two spots
+are equally near, the one with the lower number is taken.
+
+| Part | Patches | The nearest spot to each, in order |
+|-|-|-|
+| ears | 1–6 | 2, 3, 2, 4, 4, 4 |
+| feet | 7–10 | 10, 13, 11, 14 |
+| face | 11–16 | 7, 7, 7, 7, 7, 5 |
+| rump | 17–23 | 17, 16, 17, 14, 16, 17, 14 |
+| flanks | 24–31 | 10, 12, 13, 14, 12, 12, 13, 14 |
+| back | 32–40 | 19, 12, 19, 13, 13, 21, 2, 1, 24 |
+
+So spots 2 to 6 count for patch 4. The ring joins up, so for patch 1 they're 24, 1, 2, 3 and 4.
 
 ## The code
 

@@ -24,7 +24,8 @@ fn offsets(pairs: [(Int, Int)]) -> List<Offset> {
   pairs.map(((across, down)) => Offset { across, down })
 }
 
-// For each patch, the position in the ring of the spot that's nearest to it.
+// For each patch, the position in the ring of the spot that's nearest to it. A tie goes to the
+// earlier spot.
 const nearest_spots: List<Int> = patches.map(patch => nearest_spot(patch))
 
 fn nearest_spot(patch: Patch) -> Int {
@@ -56,8 +57,8 @@ pub fn is_exposed(patch: PatchNumber, shelter: Shelter) -> Bool {
   exposes(shelter, patches[patch].part)
 }
 
-// A patch blends in if at least two of the five spots nearest to it have its color. So on mottled
-// ground, either color may do.
+// Five spots count for a patch: the nearest, and the two on each side of that along the ring. It
+// blends in if at least two of them have its color. So on mottled ground, either color may do.
 fn blends_in(patch: PatchNumber, is_white: Bool, ground: Ground) -> Bool {
   var matches = 0
   for step in -2..=2 {

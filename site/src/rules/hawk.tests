@@ -50,13 +50,18 @@ test "snow over the rest of the hill doesn't help a white hare on a bare spot" {
 expect [3, 4, 9, 10].map(glare => verdict_for(glare))
   == [:unseen, :second_look, :second_look, :chase]
 
-// The positions in the ring that count for a patch, by README.md's words.
+const readme: Str = embed "../../../README.md"
+
+// The positions in the ring that count for a patch, by README.md's table, which counts from 1.
 fn spots_by_readme(patch: PatchNumber) -> List<Int> {
-  (x, y) = (patches[patch].x, patches[patch].y)
-  List
-    .filled_by(24, i => i)
-    .sorted_by(i => (ring[i].across * 10 - x).pow(2) + (ring[i].down * 10 - y).pow(2))[..5]
+  row = readme.lines().first_where(line => line.starts_with("| {patches[patch].part.name} |"))
+  cells = (row else panic("the table has no row for this part")).split('|').list()
+  first_patch = number_in(cells[2].cut_text("–").0)
+  nearest = number_in(cells[3].split(',').list()[patch + 1 - first_patch])
+  [-2, -1, 0, 1, 2].map(step => (nearest - 1 + step).floor_mod(24))
 }
+
+fn number_in(text: Str) -> Int { text.trim().to_int() else panic("that isn't a number") }
 
 fn glare_by_readme(sight: Sight) -> Int {
   patch_numbers.count(patch => {

@@ -63,8 +63,8 @@ The first three are the brief's. They're kept in site/src/rules, which has no va
 Nothing about the pictures, the words or the page's handlers is proved. Tests check that the snow is
 drawn on the spots that hawks take for snow, and that each shelter's outline covers the middles of
 just the patches that it hides. Page tests play whole autumns, interrupt presses, and read back
-figures and pixels. No test listens to the sounds, or sends the bare click that a screen reader may
-send.
+figures and pixels. A script sends the bare clicks that a screen reader may send. No test listens to
+the sounds.
 
 ## What the brief left open
 
@@ -74,6 +74,8 @@ send.
 - She survives three dives, and the fourth ends the autumn.
 - Every press is worth one patch, but a key's auto-repeat isn't a press. Time spent holding counts
   toward whatever is waiting, and the button says that she's whitening until it's all grown.
+- A screen reader's bare click is a tap, unless it's the first click within a tenth of a second of a
+  press going down or coming up. Then it's taken to be that press's own, and adds nothing.
 - She can't molt while a hawk's view is showing, since the clock is stopped, so the button doesn't
   say that she is. Taps that were waiting are grown afterward. A press that begins during the view
   counts only if it's still down when the view closes.

@@ -20,7 +20,7 @@ fn press(event: KeyEvent) {
     // A Space that's left over from play mustn't press whichever button gets the focus next.
     " " if play.phase == :playing or event.repeat => {
       event.prevent_default()
-      if not event.repeat { play.hold(:key(" ")) }
+      if not event.repeat { play.hold(:key(" "), event.time_stamp) }
     }
     "p" | "P" if not event.repeat => play.toggle_pause()
     "f" | "F" if not event.repeat => play.toggle_hurry()
@@ -30,7 +30,7 @@ fn press(event: KeyEvent) {
 
 fn let_go(event: KeyEvent) {
   if event.key == " " and play.phase == :playing { event.prevent_default() }
-  play.release(:key(event.key))
+  play.release(:key(event.key), event.time_stamp)
 }
 
 view Page() {

@@ -2,7 +2,7 @@
 import ./art/scene { Scenery }
 import ./hills
 import ./rules/autumn { Autumn, Pass }
-import ./rules/button { Button, Holder }
+import ./rules/button { Button, Holder, Millis }
 import ./rules/calendar { end_of }
 import ./sound
 
@@ -28,16 +28,23 @@ pub live pass_on_show: Pass? = if @seconds_of_view > 0.0 { @autumn.passes.last()
 var button = Button()
 pub live is_molting = @button.is_molting()
 
-pub fn hold(holder: Holder) {
+fn millis(time_stamp: F64) -> Millis { time_stamp.to_int_clamped(0) }
+
+pub fn hold(holder: Holder, time_stamp: F64) {
   if @phase != :playing { return }
-  if @pass_on_show is none { @button.press(holder) } else { @button.press_during_view(holder) }
+  now = millis(time_stamp)
+  if @pass_on_show is none {
+    @button.press(holder, now)
+  } else {
+    @button.press_during_view(holder, now)
+  }
 }
 
-pub fn release(holder: Holder) { @button.release(holder) }
+pub fn release(holder: Holder, time_stamp: F64) { @button.release(holder, millis(time_stamp)) }
 pub fn release_keys() { @button.release_keys() }
 
-pub fn molt_one_patch() {
-  if @phase == :playing and @pass_on_show is none { @button.tap() }
+pub fn click(is_bare: Bool, time_stamp: F64) {
+  if @phase == :playing and @pass_on_show is none { @button.click(is_bare, millis(time_stamp)) }
 }
 
 // The molt can't be undone, so no press or waiting tap lasts from one phase into another.

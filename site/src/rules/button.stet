@@ -6,20 +6,28 @@ import ./coat { Coat, full_growth, ticks_per_patch }
 // What's holding the button down. She molts until they've all let go.
 pub type Holder = pointer(Int) | key(Text)
 
+// When an event happened, in milliseconds since the page opened.
+pub type Millis = Int where it >= 0
+
+// A click belongs to a press if it comes within this long of the press going down or coming up.
+const longest_click_lag = 100
+
 pub type Button {
   holders: Set<Holder>,
   // The holders that went down during the hawk's view that's showing. They haven't counted yet.
   early: Set<Holder>,
   // Each press adds a patch's worth of ticks, and each tick of molting takes one off.
   ticks_owed: Int where it >= 0,
+  // When the latest press went down or came up, unless its click has come.
+  unclicked_at: Millis?,
 }
   // A press that's let go during a hawk's view is never counted.
   claim every holder in @early { @holders.has(holder) }
 
 pub fn Button.new() -> Button {
-  claim not result.is_molting() and result.early.is_empty()
+  claim not result.is_molting() and result.early.is_empty() and result.unclicked_at is none
 
-  Button { holders: Set(), early: Set(), ticks_owed: 0 }
+  Button { holders: Set(), early: Set(), ticks_owed: 0, unclicked_at: none }
 }
 
 pub fn Button.is_molting(self) -> Bool { not @holders.is_empty() or @ticks_owed > 0 }
@@ -30,28 +38,44 @@ spec fn Button.promised(self, coat: Coat) -> Int {
 }
 
 // Each tap is worth one more patch, whatever is already waiting and however much fur has grown.
-pub fn Button.tap(edit self) {
+fn Button.tap(edit self) {
   claim every coat: Coat { @promised(coat) == min(old @promised(coat) + 1, patch_count) }
   claim identical(@holders, old @holders)
 
   @ticks_owed += ticks_per_patch
 }
 
-pub fn Button.press(edit self, holder: Holder) {
+pub fn Button.press(edit self, holder: Holder, now: Millis) {
   claim every coat: Coat { @promised(coat) == min(old @promised(coat) + 1, patch_count) }
-  claim @holders.has(holder)
+  claim @holders.has(holder) and @unclicked_at == now
 
   @holders.add(holder)
   @tap()
+  @unclicked_at = now
+}
+
+// A screen reader or voice control sends a bare click, which stands for a tap. Some send a press
+// along with it, and that has been counted already.
+pub fn Button.click(edit self, is_bare: Bool, now: Millis) {
+  spec is_tap = is_bare and not (old @unclicked_at is some(then) and now - then <= 100)
+  claim every coat: Coat {
+    @promised(coat) == min(old @promised(coat) + if is_tap { 1 } else { 0 }, patch_count)
+  }
+
+  claim @unclicked_at is none and identical(@holders, old @holders)
+
+  has_press = @unclicked_at.take() is some(then) and now - then <= longest_click_lag
+  if is_bare and not has_press { @tap() }
 }
 
 // This press counts only if it's still down when the view closes.
-pub fn Button.press_during_view(edit self, holder: Holder) {
+pub fn Button.press_during_view(edit self, holder: Holder, now: Millis) {
   claim @ticks_owed == old @ticks_owed
-  claim @holders.has(holder) and @early.has(holder)
+  claim @holders.has(holder) and @early.has(holder) and @unclicked_at == now
 
   @holders.add(holder)
   @early.add(holder)
+  @unclicked_at = now
 }
 
 pub fn Button.end_view(edit self) {
@@ -65,12 +89,14 @@ pub fn Button.end_view(edit self) {
   @early.clear()
 }
 
-pub fn Button.release(edit self, holder: Holder) {
+pub fn Button.release(edit self, holder: Holder, now: Millis) {
   claim @ticks_owed == old @ticks_owed
   claim every other: Holder {
     @holders.has(other) == (old @holders.has(other) and other != holder)
   }
 
+  // A screen reader may let a key's release through, and send a click in place of its press.
+  if @holders.has(holder) and @unclicked_at is not none { @unclicked_at = now }
   @holders.swap_remove(holder)
   @early.swap_remove(holder)
 }
@@ -107,4 +133,28 @@ pub fn Button.step(edit self, edit autumn: Autumn) {
 
   autumn.step(@is_molting())
   @ticks_owed = max(@ticks_owed - 1, 0)
+}
+
+// A press and the click that comes with it are worth one patch between them, however long it's
+// held.
+pub fn a_press_and_its_click_count_once(
+  take button: Button,
+  holder: Holder,
+  is_bare: Bool,
+  down: Millis,
+  up: Millis,
+  clicked: Millis,
+) -> ProofOnly<Bool> {
+  require up <= clicked <= up + 100
+  claim result
+
+  spec before = button
+  button.press(holder, down)
+  button.release(holder, up)
+  button.click(is_bare, clicked)
+  proof_only(
+    every coat: Coat {
+      button.promised(coat) == min(before.promised(coat) + 1, patch_count)
+    }
+  )
 }

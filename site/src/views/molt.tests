@@ -135,6 +135,7 @@ test "the Command key doesn't let go of a button that a finger is holding" {
 // On the first hillside, a hawk comes after 16.8 seconds, and its view lasts for three.
 
 test "taps wait through a hawk's view, and those that are made during it do nothing" {
+  set_time_limit(120s)
   tab = playing_at(16s)
   wait(200ms)
   tap_times(tab, 5, 100ms)

@@ -60,6 +60,10 @@ pub fn is_exposed(patch: PatchNumber, shelter: Shelter) -> Bool {
 // Five spots count for a patch: the nearest, and the two on each side of that along the ring. It
 // blends in if at least two of them have its color. So on mottled ground, either color may do.
 fn blends_in(patch: PatchNumber, is_white: Bool, ground: Ground) -> Bool {
+  spec twice_round = ground + ground
+  spec first = (nearest_spots[patch] + 22) % 24
+  claim result == (twice_round[first..first + 5].count(is_snowy => is_snowy == is_white) >= 2)
+
   var matches = 0
   for step in -2..=2 {
     if ground[(nearest_spots[patch] + step).floor_mod(ring_size)] == is_white { matches += 1 }
@@ -79,6 +83,11 @@ pub fn stands_out(patch: PatchNumber, coat: Coat, shelter: Shelter, ground: Grou
 
   claim if ground.all(is_snowy => not is_snowy) {
     result == (is_exposed(patch, shelter) and coat.is_white(patch))
+  }
+
+  // On any ground, it's the patch's own color against its own five spots.
+  claim if is_exposed(patch, shelter) {
+    result != blends_in(patch, patch < coat.white_count(), ground)
   }
 
   is_exposed(patch, shelter) and not blends_in(patch, coat.is_white(patch), ground)
@@ -101,15 +110,21 @@ pub fn Sight.is_saved_by_shelter(self, patch: PatchNumber) -> Bool {
 }
 
 const patch_numbers: List<PatchNumber> = List.filled_by(patch_count, i => PatchNumber(i))
+claim patch_numbers.size == patch_count and every i, patch in patch_numbers { patch == i }
 
 pub fn Sight.glaring_patches(self) -> List<PatchNumber> {
   claim result.size == @glare()
+  claim every patch: PatchNumber { result.has(patch) == @stands_out(patch) }
 
   patch_numbers.filter(patch => @stands_out(patch))
 }
 
 // How many patches stand out.
-pub fn Sight.glare(self) -> Int { patch_numbers.count(patch => @stands_out(patch)) }
+pub fn Sight.glare(self) -> Int {
+  claim 0 <= result <= @exposed_count() <= patch_count
+
+  patch_numbers.count(patch => @stands_out(patch))
+}
 
 pub fn Sight.exposed_count(self) -> Int {
   patch_numbers.count(patch => is_exposed(patch, @place.shelter))
@@ -126,7 +141,11 @@ pub fn verdict_for(glare: Int) -> Verdict {
   if glare >= glare_for_second_look { :second_look } else { :unseen }
 }
 
-pub fn Sight.verdict(self) -> Verdict { verdict_for(@glare()) }
+pub fn Sight.verdict(self) -> Verdict {
+  claim (result == :unseen) == (@glare() < 4) and (result == :chase) == (@glare() >= 10)
+
+  verdict_for(@glare())
+}
 
 // Change any hidden fur, and any ground beyond the hawk's reach, and the hawk judges just the same.
 pub proof fn judges_only_exposed_fur_on_nearby_ground(

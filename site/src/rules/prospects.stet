@@ -25,6 +25,14 @@ pub data Prospect {
 
 // The three places, from the top of the hill down.
 pub fn prospects(autumn: Autumn) -> List<Prospect> {
+  // Just one is marked as where she is, and it says what a hawk would really find.
+  claim result.size == 3 and result.count(prospect => prospect.is_current) == 1
+  claim every prospect in result {
+    if prospect.is_current {
+      prospect.sight == autumn.season.sight_at(autumn.tick, autumn.coat)
+    }
+  }
+
   hillside = autumn.season.hillside
   in_round_order = List.filled_by(rests_per_day, stop => Prospect {
     stop,

@@ -3,8 +3,8 @@ import random { Rng }
 import ./calendar { Day, Rest, Tick, end_of, rest_at }
 import ./coat { Coat }
 import ./forecast { Forecaster, Outlook }
-import ./hawk { Sight, look }
-import ./hillside { Hillside }
+import ./hawk { Sight, look, ring }
+import ./hillside { Hillside, Spot }
 import ./hindsight
 import ./weather { Weather }
 
@@ -61,8 +61,20 @@ pub fn Season.has_hawk_at(self, tick: Tick) -> Bool {
   tick == end_of(rest_at(tick)) and @hawk_rests.has(rest_at(tick))
 }
 
+// Whether a sight is of the shelter that she's in at this tick, with the snow that's round it then.
+// A rest is 48 ticks long, and she goes round her three places in order.
+pub spec fn Season.is_as_it_was(self, tick: Tick, sight: Sight) -> Bool {
+  place = @hillside.round[tick / 48 % 3]
+  sight.place == place and every i, offset in ring {
+    spot = Spot { column: place.column + offset.across, row: place.row + offset.down }
+    sight.ground[i] == (@weather.depth_at(tick) >= @hillside.settling_depth(spot))
+  }
+}
+
 // What a hawk would see at this tick, if the hare wore this coat.
 pub fn Season.sight_at(self, tick: Tick, coat: Coat) -> Sight {
+  claim result.coat == coat and @is_as_it_was(tick, result)
+
   look(coat, @hillside, @hillside.place_for(rest_at(tick)), @weather.depth_at(tick))
 }
 

@@ -45,6 +45,11 @@ pub fn Weather.roll(edit rng: Rng) -> Weather {
 
 // Within a rest, the snow falls or melts at an even rate.
 pub fn Weather.depth_at(self, tick: Tick) -> Depth {
+  spec first = @depths[tick / 48]
+  spec last = @depths[tick / 48 + 1]
+  claim min(first, last) <= result <= max(first, last)
+  claim if tick % 48 == 47 { result == last }
+
   rest = rest_at(tick)
   gone = tick % ticks_per_rest + 1
   (@depths[rest] * (ticks_per_rest - gone) + @depths[rest + 1] * gone) / ticks_per_rest

@@ -29,6 +29,23 @@ pub type Autumn {
   }
   // Nothing that happens in play changes the weather, the hillside or when the hawks come.
   claim every method { identical(@season, old @season) }
+  // Every hawk that has come is on record, once and in order, and no other is.
+  claim @passes.size <= @season.hawk_rests.size
+  claim every i, rest in @season.hawk_rests { (i < @passes.size) == (end_of(rest) <= @tick) }
+  claim every i, pass in @passes { pass.rest == @season.hawk_rests[i] }
+  // Each saw the place and the snow of its own moment, and what it saw is never rewritten.
+  claim every pass in @passes { @season.is_as_it_was(end_of(pass.rest), pass.sight) }
+  claim every method {
+    @passes.size >= old @passes.size and @passes[..old @passes.size] == old @passes
+  }
+  // Nothing comes after a fourth dive.
+  claim dives_in(@passes) <= 4
+  claim if dives_in(@passes) == 4 {
+    @passes.last() is some(pass) and is_dive(pass) and end_of(pass.rest) == @tick
+  }
+
+pub spec fn is_dive(pass: Pass) -> Bool { pass.sight.verdict() == :chase }
+pub spec fn dives_in(passes: [Pass]) -> Int { passes.count(pass => is_dive(pass)) }
 
 pub fn Autumn.new(seed: Seed) -> Autumn {
   claim identical(result.season, Frozen.of(Season(seed)))
@@ -51,11 +68,32 @@ pub fn Autumn.count_of(self, verdict: Verdict) -> Int {
   @passes.count(pass => pass.sight.verdict() == verdict)
 }
 
-pub fn Autumn.escapes(self) -> Int { min(@count_of(:chase), most_escapes) }
-pub fn Autumn.is_caught(self) -> Bool { @count_of(:chase) > most_escapes }
-pub fn Autumn.is_over(self) -> Bool { @tick == last_tick or @is_caught() }
+pub fn Autumn.escapes(self) -> Int {
+  claim result == dives_in(@passes) - if @is_caught() { 1 } else { 0 }
 
-pub fn Autumn.was_caught_in(self, pass: Pass) -> Bool { @is_caught() and pass.rest == @rest() }
+  min(@count_of(:chase), most_escapes)
+}
+
+pub fn Autumn.is_caught(self) -> Bool {
+  claim result == (dives_in(@passes) == 4)
+
+  @count_of(:chase) > most_escapes
+}
+
+// The fourth dive ends the autumn, and nothing else does until all 24 days have gone by.
+pub fn Autumn.is_over(self) -> Bool {
+  claim result == (dives_in(@passes) == 4 or @tick + 1 == 24 * 3 * 48)
+
+  @tick == last_tick or @is_caught()
+}
+
+pub fn Autumn.was_caught_in(self, pass: Pass) -> Bool {
+  claim every i, other in @passes {
+    if other == pass { result == (is_dive(pass) and dives_in(@passes[..i]) == 3) }
+  }
+
+  @is_caught() and pass.rest == @rest()
+}
 
 // Lets one tick go by.
 pub fn Autumn.step(edit self, is_molting: Bool) {
@@ -77,9 +115,10 @@ pub fn Autumn.step(edit self, is_molting: Bool) {
   if @is_over() { return }
   @tick += 1
   if is_molting { @coat.molt() }
-  if @tick == end_of(@rest()) { @white_by_rest.push(@coat.white_count()) }
+  rest = rest_at(@tick)
+  if @tick == end_of(rest) { @white_by_rest.push(@coat.white_count()) }
   if @season.has_hawk_at(@tick) {
-    @passes.push(Pass { rest: @rest(), sight: @season.sight_at(@tick, @coat) })
+    @passes.push(Pass { rest, sight: @season.sight_at(@tick, @coat) })
   }
 }
 

@@ -28,3 +28,15 @@ test "the coat is noted as each rest ends" {
   for tick in 1..=150 { autumn.step(tick > 40 and tick <= 104) }
   expect autumn.white_by_rest == [0, 6, 8]
 }
+
+test "she lives through three dives, and the autumn stops at the fourth" {
+  var autumn = Autumn(1)
+  while autumn.count_of(:chase) < 4 {
+    expect not autumn.is_over() and not autumn.passes.any(pass => autumn.was_caught_in(pass))
+    autumn.step(false)
+  }
+
+  expect autumn.is_over() and autumn.escapes() == 3
+  fatal = autumn.passes.filter(pass => autumn.was_caught_in(pass))
+  expect fatal == [autumn.passes[autumn.passes.size - 1]]
+}

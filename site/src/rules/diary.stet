@@ -21,6 +21,14 @@ table outcome_of(verdict: Verdict, is_fatal: Bool) -> Outcome {
 }
 
 pub fn entry_for(pass: Pass, is_fatal: Bool) -> Entry {
+  // The headline and the figures are the hawk's own.
+  spec verdict = pass.sight.verdict()
+  claim (result.outcome == :unseen) == (verdict == :unseen)
+  claim (result.outcome == :second_look) == (verdict == :second_look)
+  claim (result.outcome == :caught) == (verdict == :chase and is_fatal)
+  claim result.figures
+    == "{pass.sight.glare()} of {pass.sight.exposed_count()} exposed patches stood out"
+
   sight = pass.sight
   outcome = outcome_of(sight.verdict(), is_fatal)
   endings = endings_for(outcome)

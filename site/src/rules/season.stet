@@ -21,6 +21,10 @@ pub type Season {
   pub readonly hawk_rests: List<Rest>,
   forecaster: Forecaster,
 }
+  claim @hawk_rests.size == 16
+  claim every later in 0..16 {
+    every earlier in 0..later { @hawk_rests[earlier] < @hawk_rests[later] }
+  }
 
 // `uses nothing` has the compiler check that this reads no clock, storage or outside randomness.
 pub fn Season.new(seed: Seed) -> Season uses nothing {

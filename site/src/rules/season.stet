@@ -30,6 +30,10 @@ pub type Season {
 pub fn Season.new(seed: Seed) -> Season uses nothing {
   claim result.seed == seed
 
+  // Its safest molt has no chase, and is half changed for at least three hawks.
+  spec plan = hindsight.safest_plan(result)
+  claim plan.risk.chases == 0 and plan.white_counts.count(white => 10 <= white <= 30) >= 3
+
   // About one season in six is worth playing, so this soon finds one.
   var rng = random.new(seed)
   loop {

@@ -38,6 +38,12 @@ pub type Autumn {
   claim every method {
     @passes.size >= old @passes.size and @passes[..old @passes.size] == old @passes
   }
+  // From each hawk to the next, and since the last, her coat has grown by at most one for each
+  // tick.
+  claim every i, pass in @passes {
+    has_grown_to(@passes[..i], end_of(pass.rest), pass.sight.coat)
+  }
+  claim has_grown_to(@passes, @tick, @coat)
   // Nothing comes after a fourth dive.
   claim dives_in(@passes) <= 4
   claim if dives_in(@passes) == 4 {
@@ -46,6 +52,11 @@ pub type Autumn {
 
 pub spec fn is_dive(pass: Pass) -> Bool { pass.sight.verdict() == :chase }
 pub spec fn dives_in(passes: [Pass]) -> Int { passes.count(pass => is_dive(pass)) }
+
+pub spec fn has_grown_to(passes: [Pass], tick: Tick, coat: Coat) -> Bool {
+  last = passes.last() else return coat.growth <= tick
+  0 <= coat.growth - last.sight.coat.growth <= tick - end_of(last.rest)
+}
 
 pub fn Autumn.new(seed: Seed) -> Autumn {
   claim identical(result.season, Frozen.of(Season(seed)))

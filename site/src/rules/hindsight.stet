@@ -6,6 +6,8 @@ import ./hawk { Sight }
 import ./molts { Harm, harm_of, is_possible, last_count, ticks_before }
 import ./season { Season }
 
+part proofs/real_play
+
 // How badly things went. One chase is worse than any number of second looks, and so on down.
 pub data Risk { chases: Int = 0, second_looks: Int = 0, glare: Int = 0 }
 pub Risk is Ordered
@@ -35,6 +37,8 @@ pub spec fn Plan.is_true(self, season: Season, hawks: Int) -> Bool {
 // Goes from hawk to hawk, keeping the safest plan that arrives at each coat.
 pub fn safest_plan(season: Season) -> Plan {
   claim result.is_true(season, 16)
+  claim never panics
+  claim terminates
 
   // No molt has fewer dives, or as few with fewer second looks, or as few of both with less glare.
   claim every molt: List<WhiteCount> {
@@ -79,6 +83,7 @@ fn extend_plans(plans: [Plan], season: Season, hawk: Int, most_new_patches: Int)
   proved require are_true(plans, season, hawk), are_safest(plans, season, hawk)
   claim are_true(result, season, hawk + 1)
   claim are_safest(result, season, hawk + 1)
+  claim never panics
 
   brown = season.sight_at(end_of(season.hawk_rests[hawk]), Coat.brown())
   whitest = min(plans.size - 1 + most_new_patches, patch_count)

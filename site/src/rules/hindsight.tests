@@ -21,6 +21,11 @@ test "the plan can really be played, turns out as it says, and has no chase" {
   expect autumn.count_of(:chase) == 0 and autumn.passes.size == 16
 }
 
+test "the play that the proof relies on comes to an end" {
+  autumn = play_safely(each(1, 999_999))
+  expect autumn.passes.size == 16 and autumn.escapes() == 0
+}
+
 test "in every season, the safest molt stays half changed for several hawks" (seed: Seed) {
   plan = safest_plan(Season(seed))
   expect plan.risk.chases == 0 and plan.white_counts.count(white => 10 <= white <= 30) >= 3

@@ -26,6 +26,7 @@ pub spec fn glare_for(season: Season, hawk: Int, white: WhiteCount) -> Int {
   opaque
 
   require 0 <= hawk < season.hawk_rests.size
+  claim 0 <= result <= 40
 
   season.sight_at(end_of(season.hawk_rests[hawk]), Coat.with_white(white)).glare()
 }
@@ -47,6 +48,9 @@ pub spec fn Harm.is_at_most(self, other: Harm) -> Bool {
 }
 
 pub spec fn harm_of(season: Season, molt: [WhiteCount]) -> Harm {
+  claim 0 <= result.dives <= molt.size and 0 <= result.looks <= molt.size
+  claim 0 <= result.glare <= molt.size * 40
+
   hawk = molt.size - 1
   if not (0 <= hawk < season.hawk_rests.size) { return Harm {} }
   harm_of(season, molt[..hawk]).plus(glare_for(season, hawk, molt[hawk]))

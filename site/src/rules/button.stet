@@ -33,8 +33,18 @@ pub fn Button.new() -> Button {
 pub fn Button.is_molting(self) -> Bool { not @holders.is_empty() or @ticks_owed > 0 }
 
 // How many white patches a coat will end with, if the button is let go and play goes on.
-spec fn Button.promised(self, coat: Coat) -> Int {
+pub spec fn Button.promised(self, coat: Coat) -> Int {
   min((coat.growth + @ticks_owed) / ticks_per_patch, patch_count)
+}
+
+pub spec fn Button.is_held_by(self, holder: Holder) -> Bool { @holders.has(holder) }
+
+// How many presses began during the hawk's view that's showing, and are still down.
+pub spec fn Button.early_count(self) -> Int { @early.size }
+
+// Whether a click now would be the latest press's own.
+pub spec fn Button.awaits_click(self, now: Millis) -> Bool {
+  @unclicked_at is some(then) and now - then <= 100
 }
 
 // Each tap is worth one more patch, whatever is already waiting and however much fur has grown.
@@ -57,7 +67,7 @@ pub fn Button.press(edit self, holder: Holder, now: Millis) {
 // A screen reader or voice control sends a bare click, which stands for a tap. Some send a press
 // along with it, and that has been counted already.
 pub fn Button.click(edit self, is_bare: Bool, now: Millis) {
-  spec is_tap = is_bare and not (old @unclicked_at is some(then) and now - then <= 100)
+  spec is_tap = is_bare and not (old self).awaits_click(now)
   claim every coat: Coat {
     @promised(coat) == min(old @promised(coat) + if is_tap { 1 } else { 0 }, patch_count)
   }

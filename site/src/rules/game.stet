@@ -1,0 +1,160 @@
+// All that the page's handlers and its clock can do to an autumn.
+import ./autumn { Autumn, Pass }
+import ./body { PatchNumber }
+import ./button { Button, Holder, Millis }
+import ./calendar { end_of }
+import ./coat { full_growth }
+import ./season { Seed }
+
+pub type Phase = ready | playing | paused | over
+
+pub type Game {
+  pub readonly autumn: Autumn,
+  pub readonly phase: Phase,
+  // The clock stands still while a hawk's view is on show.
+  is_viewing: Bool,
+  button: Button,
+}
+  // Only starting over brings back a brown patch, or another season.
+  claim every method except [start_over] {
+    every patch: PatchNumber {
+      if old @autumn.coat.is_white(patch) { @autumn.coat.is_white(patch) }
+    }
+  }
+  claim every method except [start_over] {
+    @autumn.coat.white_count() >= old @autumn.coat.white_count()
+  }
+  claim every method except [start_over] { identical(@autumn.season, old @autumn.season) }
+  // Nothing else touches the autumn but the clock.
+  claim every method except [start_over, step] { identical(@autumn, old @autumn) }
+  // Only a press or a click starts her molting, and none lasts once play has stopped.
+  claim every method except [press, click] {
+    if @is_molting() { old @is_molting() }
+  }
+  claim every method except [press, click, end_view, step] { @promised() <= old @promised() }
+  claim if @phase != :playing { not @button.is_molting() }
+  // A view is of the hawk that's overhead at this very tick.
+  claim if @is_viewing {
+    @autumn.passes.last() is some(pass) and end_of(pass.rest) == @autumn.tick
+  }
+  // The welcome is only for a new autumn, and the ending only for one that's over.
+  claim if @phase == :ready { @autumn.tick == 0 }
+  claim if @phase == :over { @autumn.is_over() and not @is_viewing }
+
+pub fn Game.new(seed: Seed) -> Game {
+  claim identical(result.autumn, Autumn(seed)) and result.phase == :ready
+
+  Game { autumn: Autumn(seed), phase: :ready, is_viewing: false, button: Button() }
+}
+
+// Begins a new autumn with a new hare.
+pub fn Game.start_over(edit self, seed: Seed) {
+  claim identical(@autumn, Autumn(seed)) and @phase == :ready
+
+  self = Game(seed)
+}
+
+pub fn Game.is_molting(self) -> Bool { @button.is_molting() }
+
+pub fn Game.pass_on_show(self) -> Pass? {
+  claim (result is not none) == @is_viewing
+  claim if result is some(pass) {
+    @autumn.passes.last() == pass and end_of(pass.rest) == @autumn.tick
+  }
+
+  if @is_viewing { @autumn.passes.last() } else { none }
+}
+
+fn Game.is_running(self) -> Bool { @phase == :playing and not @is_viewing }
+
+// How many white patches she'll end with, if the button is let go and play goes on.
+spec fn Game.promised(self) -> Int { @button.promised(@autumn.coat) }
+
+pub fn Game.press(edit self, holder: Holder, now: Millis) {
+  spec counts = old @phase == :playing and not old @is_viewing
+  claim @promised() == min(old @promised() + if counts { 1 } else { 0 }, 40)
+  claim @is_molting() == (@phase == :playing)
+
+  if @phase != :playing { return }
+  if @is_viewing { @button.press_during_view(holder, now) } else { @button.press(holder, now) }
+}
+
+pub fn Game.click(edit self, is_bare: Bool, now: Millis) {
+  spec counts = old @phase == :playing
+    and not old @is_viewing
+    and is_bare
+    and not (old @button).awaits_click(now)
+  claim @promised() == min(old @promised() + if counts { 1 } else { 0 }, 40)
+  claim if not counts { @is_molting() == old @is_molting() }
+
+  if @is_running() { @button.click(is_bare, now) }
+}
+
+pub fn Game.release(edit self, holder: Holder, now: Millis) {
+  claim @promised() == old @promised() and not @button.is_held_by(holder)
+
+  @button.release(holder, now)
+}
+
+pub fn Game.release_keys(edit self) {
+  claim @promised() == old @promised()
+
+  @button.release_keys()
+}
+
+pub fn Game.resume(edit self) {
+  claim @phase == if old @phase == :over { :over } else { :playing }
+  claim @promised() == old @promised() and @is_viewing == old @is_viewing
+
+  if @phase is :ready | :paused { @phase = :playing }
+}
+
+// The molt can't be undone, so no press or waiting tap outlasts a pause.
+pub fn Game.pause(edit self) {
+  claim @phase == if old @phase == :playing { :paused } else { old @phase }
+  claim @is_viewing == old @is_viewing
+
+  if @phase != :playing { return }
+  @phase = :paused
+  @button = Button()
+}
+
+pub fn Game.end_view(edit self) {
+  claim not @is_viewing and @phase == old @phase
+  claim @promised() == min(old @promised() + (old @button).early_count(), 40)
+
+  @is_viewing = false
+  @button.end_view()
+}
+
+// Goes to the ending, once the last hawk's view has been seen.
+pub fn Game.finish(edit self) {
+  spec is_due = old @phase == :playing and not old @is_viewing and old @autumn.is_over()
+  claim @phase == if is_due { :over } else { old @phase }
+
+  if not (@is_running() and @autumn.is_over()) { return }
+  @phase = :over
+  @button = Button()
+}
+
+// Lets one tick go by, unless the clock is stopped.
+pub fn Game.step(edit self) {
+  spec runs = old @phase == :playing and not old @is_viewing and not old @autumn.is_over()
+  spec grows = runs and old @is_molting() and old @autumn.coat.growth < full_growth
+  claim if runs { @autumn.tick == old @autumn.tick + 1 } else { identical(self, old self) }
+  claim @autumn.coat.growth == old @autumn.coat.growth + if grows { 1 } else { 0 }
+  claim @promised() >= old @promised() and @phase == old @phase
+  claim if not (any holder: Holder { (old @button).is_held_by(holder) }) {
+    @promised() == old @promised()
+  }
+
+  // Every hawk stops the clock to show its view.
+  claim if runs {
+    @is_viewing == (@autumn.passes.size > old @autumn.passes.size)
+  }
+
+  if not @is_running() or @autumn.is_over() { return }
+  hawks = @autumn.passes.size
+  @button.step(edit @autumn)
+  @is_viewing = @autumn.passes.size > hawks
+}

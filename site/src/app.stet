@@ -1,7 +1,9 @@
 // The Changing Coat, a game about when a hare should turn white.
 import widgets/toasts
 import widgets/tooltips
+import ./hills
 import ./play
+import ./rules/game { Game }
 import ./views/cards
 import ./views/diary { Diary }
 import ./views/ending { Ending }
@@ -11,8 +13,24 @@ import ./views/round { Round }
 import ./views/stage { Hill }
 import ./views/top_bar { TopBar }
 
+// These cover every handler and task on the page, and game.stet says what each method may do.
+// Only Space and the button can press, and only the clock can let time go by.
+claim never uses Game.press except [press, molt.HoldButton]
+claim never uses Game.click except [molt.HoldButton]
+claim never uses Game.step except [play.keep_time]
+
+// A brown coat comes only from "Start over", "Try this autumn again" or a change of hillside.
+claim never uses Game.start_over except [cards.Paused, Ending, play.follow_address]
+claim never uses Game.new except [Game.start_over, play.game]
+
+// No score is given for part of an autumn.
+claim before hills.record(autumn) { autumn.is_over() }
+
 // During play, Space molts wherever the focus is. Enter still presses the other buttons.
 fn press(event: KeyEvent) {
+  claim if Game.press called { event.key == " " and not event.repeat }
+  claim Game.press.calls.size <= 1
+
   // While Command is down, a Mac doesn't report that other keys have been let go.
   if event.key == "Meta" { play.release_keys() }
   if event.ctrl or event.meta or event.alt { return }

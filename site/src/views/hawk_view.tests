@@ -1,5 +1,7 @@
-import test_tabs { becomes_true, css, wait }
+import test_tabs { becomes_true, css, open_tab, wait }
 import ../helpers { begun, molt_for, shade_at, text_of, white_count }
+import ../rules/coat { Coat }
+import ../rules/season { Season }
 
 with test_tabs
 
@@ -54,4 +56,66 @@ test "a hawk on mottled ground lets some white patches blend in" {
   expect becomes_true(50s, () => text_of(tab, ".hawk-view small").ends_with("5 November, noon"))
   expect white_count(tab) == 4 and text_of(tab, ".hawk-view h2") == "Unseen"
   expect text_of(tab, ".hawk-view .figures") == "3 of 12 exposed patches stood out"
+}
+
+// README.md's verdicts, where `dives` counts the ones before this hawk.
+table headline_for(glare: Int, dives: Int) -> Str {
+  0..=3 | _ => "Unseen"
+  4..=9 | _ => "A second look"
+  _     | 3 => "Caught"
+  _     | _ => "A narrow escape"
+}
+
+test "every hawk's verdict is the same in its view, the round, the diary and the ending" {
+  set_time_limit(240s)
+  (turns_white, ending, totals, marks) = each(
+    (true, "She saw the winter in, just", "11 | 2 | 3", [11, 2, 3]),
+    (false, "Caught on 22 November", "5 | 7 | 3", [5, 7, 4]),
+  )
+
+  season = Season(999_999)
+  tab = open_tab("/?hill=999999")
+  tab.set_frame_rate(4)
+  tab.resize(844, 390)  // A small window is quicker to paint.
+  tab.click("Begin the autumn")
+  tab.press("f")
+
+  var headlines = List<Text>(), figures = List<Text>(), dives = 0
+  for hawk, rest in season.hawk_rests {
+    // She's brown for two hawks, has five white patches for the third, and may then turn white.
+    if hawk == 2 {
+      for _ in 0..5 { tab.press("space") }
+    }
+
+    if hawk == 3 and turns_white { tab.key_down("space") }
+    expect becomes_true(10s, () => tab.count(css(".hawk-view")) == 1)
+
+    sight = season.sight_at(end_of(rest), Coat.with_white(white_count(tab)))
+    glare = sight.glare()
+    headlines.push(headline_for(glare, dives))
+    figures.push("{glare} of {sight.exposed_count()} exposed patches stood out")
+    if glare >= 10 { dives += 1 }
+
+    when = "{rest / 3 + 1} November, {["morning", "noon", "evening"][rest % 3]}"
+    expect text_of(tab, "#date") == when and text_of(tab, ".hawk-view small").ends_with(when)
+    expect text_of(tab, ".hawk-view h2") == headlines[hawk]
+    expect text_of(tab, ".hawk-view .figures") == figures[hawk]
+    expect tab.count(css(".gauge .lit")) == min(glare, 15)
+    expect tab.count(css(".escapes .spent")) == min(dives, 3)
+    expect text_of(tab, "[aria-current=true] .advice small").starts_with("{glare} stand")
+    expect tab.texts(css(".diary strong")) == headlines.reversed()
+    tab.click("Go on")
+  }
+
+  expect becomes_true(10s, () => text_of(tab, "#headline") == ending)
+  expect text_of(tab, ".ending dd") == totals
+  chart = ["unseen", "second_look", "chase"].map(name => tab.count(css(".hawk.outcome-{name}")))
+  expect chart == marks
+
+  // The ending hasn't changed what's said of any hawk.
+  for i, headline in headlines {
+    tab.click(css(".diary li:nth-last-child({i + 1}) button"))
+    expect text_of(tab, "dialog h2") == headline and text_of(tab, "dialog .figures") == figures[i]
+    tab.click("Close")
+  }
 }

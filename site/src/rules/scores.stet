@@ -16,6 +16,18 @@ fn Score.beats(self, other: Score) -> Bool {
 pub fn Scores.best_on(self, seed: Seed) -> Score? { @best.first_where(score => score.seed == seed) }
 
 pub fn Scores.add(edit self, score: Score) {
+  spec is_better = match (old self).best_on(score.seed) {
+    some(best) => (score.escapes, -score.unseen) < (best.escapes, -best.unseen)
+    none => true
+  }
+
+  claim if is_better { @best_on(score.seed) == score } else { identical(self, old self) }
+
+  // No other hillside's best is lost.
+  claim every seed: Seed {
+    if seed != score.seed { @best_on(seed) == (old self).best_on(seed) }
+  }
+
   if @best_on(score.seed) is some(best) and not score.beats(best) { return }
   @best.retain(other => other.seed != score.seed)
   @best.push(score)

@@ -86,4 +86,24 @@ pub fn Season.sight_at(self, tick: Tick, coat: Coat) -> Sight {
   look(coat, @hillside, @hillside.place_for(rest_at(tick)), @weather.depth_at(tick))
 }
 
-pub fn Season.forecast(self, today: Day) -> List<Outlook> { @forecaster.forecast(@weather, today) }
+pub fn Season.forecast(self, today: Day) -> List<Outlook> {
+  claim result.size == min(4, 23 - today)
+
+  // Each range holds this season's own snow, to the nearest centimeter, as that day's second rest
+  // ends.
+  claim every i, outlook in result {
+    depth = @weather.depth_at((today + 1 + i) * 144 + 95)
+    outlook.day == today + 1 + i and outlook.low * 10 - 5 <= depth < outlook.high * 10 + 5
+  }
+
+  claim every i, outlook in result { outlook.high - outlook.low <= 5 + 3 * i }
+
+  @forecaster.forecast(@weather, today)
+}
+
+// A day's range only narrows from one forecast to the next.
+pub proof fn a_range_only_narrows(season: Season, today: Day, earlier: Outlook, later: Outlook) {
+  require today < 23 and earlier.day == later.day
+  require season.forecast(today).has(earlier) and season.forecast(today + 1).has(later)
+  claim earlier.low <= later.low and later.high <= earlier.high
+}

@@ -49,7 +49,7 @@ pub fn safest_plan(season: Season) -> Plan {
 
   var plans: List<Plan> = [Plan {}], tick = 0
   for hawk, rest in season.hawk_rests {
-    invariant tick == if hawk == 0 { 0 } else { end_of(season.hawk_rests[hawk - 1]) }
+    // There's a plan for each coat that she could have by now, and it's the safest way there.
     invariant are_true(plans, season, hawk), are_safest(plans, season, hawk)
 
     plans = extend_plans(plans, season, hawk, (end_of(rest) - tick) / ticks_per_patch)

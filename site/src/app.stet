@@ -4,6 +4,7 @@ import widgets/tooltips
 import ./hills
 import ./play
 import ./rules/game { Game }
+import ./rules/scores { Scores }
 import ./views/cards
 import ./views/diary { Diary }
 import ./views/ending { Ending }
@@ -25,6 +26,7 @@ claim never uses Game.new except [Game.start_over, play.game]
 
 // No score is given for part of an autumn.
 claim before hills.record(autumn) { autumn.is_over() }
+claim never uses Scores.add except [hills.record]
 
 // During play, Space molts wherever the focus is. Enter still presses the other buttons.
 fn press(event: KeyEvent) {

@@ -144,27 +144,3 @@ pub fn Button.step(edit self, edit autumn: Autumn) {
   autumn.step(@is_molting())
   @ticks_owed = max(@ticks_owed - 1, 0)
 }
-
-// A press and the click that comes with it are worth one patch between them, however long it's
-// held.
-pub fn a_press_and_its_click_count_once(
-  take button: Button,
-  holder: Holder,
-  is_bare: Bool,
-  down: Millis,
-  up: Millis,
-  clicked: Millis,
-) -> ProofOnly<Bool> {
-  require up <= clicked <= up + 100
-  claim result
-
-  spec before = button
-  button.press(holder, down)
-  button.release(holder, up)
-  button.click(is_bare, clicked)
-  proof_only(
-    every coat: Coat {
-      button.promised(coat) == min(before.promised(coat) + 1, patch_count)
-    }
-  )
-}

@@ -158,3 +158,31 @@ pub fn Game.step(edit self) {
   @button.step(edit @autumn)
   @is_viewing = @autumn.passes.size > hawks
 }
+
+// However long a press is held, the click that comes with it adds nothing more.
+pub fn a_press_and_its_click_count_once(
+  take game: Game,
+  holder: Holder,
+  down: Millis,
+  ticks_held: Size,
+  up: Millis,
+  clicked: Millis,
+  is_bare: Bool,
+) -> ProofOnly<Bool> {
+  require up <= clicked <= up + 100
+  claim result
+
+  game.press(holder, down)
+  for _ in 0..ticks_held {
+    invariant if game.phase == :playing {
+      game.button.is_held_by(holder) and game.button.awaits_click(down)
+    }
+
+    game.step()
+  }
+
+  game.release(holder, up)
+  spec before = game.promised()
+  game.click(is_bare, clicked)
+  proof_only(game.promised() == before)
+}

@@ -101,6 +101,10 @@ pub fn look(coat: Coat, hillside: Hillside, place: Place, depth: Depth) -> Sight
 }
 
 pub fn Sight.stands_out(self, patch: PatchNumber) -> Bool {
+  claim result
+    == (is_exposed(patch, @place.shelter)
+      and not blends_in(patch, patch < @coat.white_count(), @ground))
+
   stands_out(patch, @coat, @place.shelter, @ground)
 }
 
@@ -115,6 +119,7 @@ claim patch_numbers.size == patch_count and every i, patch in patch_numbers { pa
 pub fn Sight.glaring_patches(self) -> List<PatchNumber> {
   claim result.size == @glare()
   claim every patch: PatchNumber { result.has(patch) == @stands_out(patch) }
+  claim every i in 1..result.size { result[i - 1] < result[i] }
 
   patch_numbers.filter(patch => @stands_out(patch))
 }

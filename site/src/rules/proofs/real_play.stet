@@ -30,6 +30,7 @@ pub proof fn no_play_beats_the_plan(autumn: Autumn, plan: Plan) {
 // On every hillside, a hare who follows the safest plan sees the winter in, and is never chased.
 pub fn play_safely(seed: Seed) -> Autumn {
   claim result.season.seed == seed and result.tick == last_tick and dives_in(result.passes) == 0
+  claim molt_in(result.passes) == safest_plan(result.season).white_counts
   claim harm_in(result.passes) == safest_plan(result.season).risk.harm()
 
   var autumn = Autumn(seed)

@@ -6,6 +6,8 @@ spreads white fur from her ears and feet toward her back, and no patch can turn 
 
     stet run --watch    # serves it at http://127.0.0.1:8080
     stet test           # checks the code and runs its tests, many of them in Chromium
+    stet test --scripts # also tries a screen reader's clicks on the built page, which needs node
+    stet prove          # proves the claims
     stet release        # writes the site to site/dist
 
 It's written in Stet, whose pages are experimental. It has been tried only in Chromium.
@@ -27,44 +29,76 @@ your best autumn on each. An autumn that's under way isn't saved, so a reload st
 
 ## The rules that it keeps
 
-The first three are the brief's. They're kept in site/src/rules, which has no vars or views.
+The first three are the brief's. They're kept in site/src/rules, which has no vars or views. The page
+keeps its play in one `Game`, and the claims at the top of site/src/app.stet say which handlers may
+call its methods.
 
-1. **The number of white patches never falls during an autumn.**
-   *Proved:* nothing that can be done to an autumn turns a patch brown, and a tick grows the coat
-   only if it's told to molt. *Only tested:* that the page molts just when you press, and that a
-   brown coat comes back only with a new autumn.
+1. **The number of white patches never falls during an autumn, and only a press raises it.**
+   *Proved:* nothing that can be done to a game turns a patch brown, except starting over, which
+   begins a new autumn. Only a press or a bare click starts a molt, and fur grows only while the
+   clock runs. *Checked by the compiler,* for every handler and task: only the key handler and the
+   molt button can press, only the clock can let a tick go by, and only the pause card, the ending
+   and a change of hillside can start over. It's proved that the key handler presses only for Space.
+   *Only tested:* which events the molt button, the pause card and the ending answer to.
 2. **A hawk judges only exposed fur, against the ground immediately around it.**
    *Proved:* its verdict is the same however you change hidden fur, or ground that's more than nine
-   grid steps from the middle of the hare, who is 13 long. On ground of one color, the patches that
-   stand out are exactly the exposed ones of the other color, and if there are none she's unseen.
-   *Only tested:* which patches each shelter exposes, and how mottled ground is judged. A test
+   grid steps from the middle of the hare, who is 13 long. It's given her coat, her place in the
+   round and the snow as they are at that tick. An exposed patch stands out just when fewer than two
+   of its five spots have its color, and the verdict changes at 4 such patches and at 10. So on
+   ground of one color, she's unseen if all her exposed fur has that color.
+   *Only tested:* which patches each shelter exposes, and which spot is nearest to each patch. A test
    reads the table of spots below, and checks it against the hawk for every patch.
 3. **The weather is fixed by the seed, and never reacts to the coat.**
    *Proved:* play never changes the season, which holds the weather, the hillside and the hawks'
-   times, and two hares in one season have the same snow at the same moment. The compiler checks
-   that a season is made from its seed and nothing else. *Only tested,* on six hillsides: that the
-   snow, the hawks and the verdicts stay the same from one version of the page to the next.
+   times, and two hares in one season have the same snow at the same moment. *Checked by the
+   compiler:* a season is made from its seed and nothing else. *Only tested:* that seasons stay the
+   same from one version of the page to the next. Six hillsides have their snow, ground, forecast,
+   hawks and verdicts pinned, and the first hundred have their hawks' times pinned.
 4. **The forecast is vague but honest.**
-   *Proved:* each range holds that day's depth at noon, and is at most 5 cm wide for tomorrow and
-   3 cm wider for each day after. *Only tested:* that a range only narrows as its day comes nearer.
-5. **Every autumn can be got through without a chase.** Seasons are drawn from the seed until the
-   safest molt has no chase and spends a while half changed, so this is checked for every season.
-   *Only tested:* that this molt can really be played, and that the drawing of seasons ends.
+   *Proved:* each range holds that day's depth at noon, to the nearest centimeter. It's at most 5 cm
+   wide for tomorrow and 3 cm wider for each day after, and only narrows as its day comes nearer.
+5. **Every autumn can be got through without a chase, and the safest molt is the safest.**
+   *Proved:* a hare who follows the safest molt, tick by tick, sees the winter in with no chase, and
+   is half changed for at least three hawks. No hare who meets all 16 has fewer dives, or as few and
+   fewer second looks. That rests on a check as each season is dealt, since seasons are drawn from the
+   seed until one passes. *Only tested:* that the drawing ends, which slow/every_seed.stet tries for
+   all 999,999 seeds, and, on the first hillside, that presses on the page can do as well.
 6. **Each tap is worth one patch,** unless play is stopped first or she's already all white.
-   *Proved:* a press adds one to the white patches that she'll end with, whatever is waiting
-   already, and neither letting go nor time going by takes one away. *Only tested:* that each key
-   press, click and touch reaches the button once, what a press does during a hawk's view, and that
-   stopping play drops the taps that are waiting.
+   *Proved:* while the clock runs, a press adds one to the white patches that she'll end with,
+   whatever is waiting already. So does a bare click, but a press and its own click add just one
+   between them. Neither letting go nor time going by takes one away. A press during a hawk's view
+   adds one only if it's still down when the view closes, and stopping play drops all that's waiting.
+   *Only tested:* that each key press, click and touch reaches the button, and just once, and that a
+   press that outlasts a view does count.
 7. **However you press, she never whitens faster than with the button held down.**
    *Proved:* until she's all white or the autumn ends, each tick grows the same amount of fur while
    the button is down or a tap is waiting, and none otherwise. *Only tested:* how fast the ticks
    come, which makes a patch take 0.4 seconds, or less when the days are hurrying.
+8. **Every hawk is recorded and shown as it judged her.**
+   *Proved:* each hawk that has come is on record, once and in order, and its record never changes.
+   Each one stops the clock, and the pass that's put on show is that hawk's. The entry that's made
+   from a pass has its verdict and its figures. What the daily round works out for the place where
+   she is, is what a hawk would find. *Only tested:* that the page draws these, which a test reads
+   back for every hawk of two autumns, and how long a view lasts.
+9. **The fourth dive ends the autumn, and no earlier one does.**
+   *Proved:* an autumn is over just when she has had four dives or the 24 days are up, and no tick
+   goes by after that. Only the fourth dive is the one that caught her. The ending never comes early,
+   and no score is taken from an autumn that isn't over. Adding a score replaces only a worse one
+   for the same hillside. *Only tested:* that the ending does come, that a caught hare gets no score,
+   what a score counts, and that the browser remembers it.
 
-Nothing about the pictures, the words or the page's handlers is proved. Tests check that the snow is
-drawn on the spots that hawks take for snow, and that each shelter's outline covers the middles of
-just the patches that it hides. Page tests play whole autumns, interrupt presses, and read back
-figures and pixels. A script sends the bare clicks that a screen reader may send. No test listens to
-the sounds.
+### Where the proofs stop
+
+- No claim says what a view draws, so the pictures, the diary's stories and the chart are only tested.
+  Tests check that the snow is drawn on the spots that hawks take for snow, and that each shelter's
+  outline covers the middles of just the patches that it hides. Page tests play whole autumns,
+  interrupt presses, and read back figures and pixels. No test listens to the sounds.
+- The claims about a game cover its methods. Only play.stet can change the page's game, and it can't
+  make a second one. But no claim would stop it from keeping a copy and putting that back later.
+- The claims about handlers rest on Stet's model of a page, which is experimental. Most claims are
+  about calls that return, and it isn't proved that the page never panics.
+- test/bare_clicks.mjs sends the built page the events that a screen reader may send, with and without
+  a press. No real screen reader has been tried.
 
 ## What the brief left open
 
@@ -108,7 +142,8 @@ So spots 2 to 6 count for patch 4. The ring joins up, so for patch 1 they're 24,
 
 | In site/src | |
 |-|-|
-| rules/ | The coat, button, weather, hillside, hawks and diary, as plain values and functions |
+| rules/ | The game, coat, button, weather, hillside, hawks and diary, as plain values and functions |
+| rules/molts.stet, rules/proofs/ | Words and proofs for the claims about the safest molt. The page runs none of it |
 | art/ | Drawing on the canvas |
 | views/ | The parts of the page, each with its styles and its page tests |
 | play.stet, hills.stet, sound.stet | The clock, the address and the scores, and the sounds |

@@ -152,6 +152,15 @@ pub fn Sight.verdict(self) -> Verdict {
   verdict_for(@glare())
 }
 
+// A step in other proofs, which would otherwise look into how each patch is judged.
+pub proof fn same_patches_give_the_same_glare(one: Sight, other: Sight) {
+  require every patch: PatchNumber { one.stands_out(patch) == other.stands_out(patch) }
+  claim one.glare() == other.glare()
+
+  // Without this, the search is slow.
+  count_same(patch_numbers, patch => one.stands_out(patch), patch => other.stands_out(patch))
+}
+
 // Change any hidden fur, and any ground beyond the hawk's reach, and the hawk judges just the same.
 pub proof fn judges_only_exposed_fur_on_nearby_ground(
   place: Place,
@@ -179,6 +188,7 @@ pub proof fn judges_only_exposed_fur_on_nearby_ground(
 
   // The whole ring is within reach, so both hawks see the same ground.
   prove sight.ground == other_sight.ground
+  same_patches_give_the_same_glare(sight, other_sight)
 }
 
 // A hare is never troubled when all the fur that shows has the color of all the ground around her.

@@ -4,6 +4,7 @@ part of hindsight
 import ../autumn { Autumn, Pass, dives_in }
 import ../body { PatchNumber }
 import ../calendar { last_tick }
+import ../hawk { same_patches_give_the_same_glare }
 import ../molts { glare_for }
 import ../season { Seed }
 
@@ -86,7 +87,7 @@ proof fn only_whole_patches_show(autumn: Autumn, hawk: Int) {
   spec planned = autumn.season.sight_at(tick, Coat.with_white(sight.coat.white_count()))
   prove planned.place == sight.place and planned.ground == sight.ground
   prove every patch: PatchNumber { planned.stands_out(patch) == sight.stands_out(patch) }
-  prove planned.glare() == sight.glare()
+  same_patches_give_the_same_glare(planned, sight)
 }
 
 proof fn any_start_is_possible(season: Season, molt: [WhiteCount], hawks: Int) {

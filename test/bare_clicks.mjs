@@ -1,50 +1,9 @@
 #!/usr/bin/env node
 // A screen reader or voice control sends a bare click, whose count is 0. Some send a press with it.
 // A page test's clicks all have a count, so these are sent to the built site.
-import { withChromium } from "./support/chromium.mjs"
+import { runCases } from "./support/cases.mjs"
 
-// This runs in the page. As in a page test, time passes only in `wait`, at four frames a second.
-function addSteps() {
-  let now = 0, lastId = 0, frames = new Map()
-  window.requestAnimationFrame = callback => (frames.set(++lastId, callback), lastId)
-  window.cancelAnimationFrame = id => frames.delete(id)
-  Object.defineProperty(Event.prototype, "timeStamp", { get: () => now })
-
-  const settle = () => new Promise(resolve => setTimeout(resolve))
-  const find = selector => document.querySelector(selector)
-  const send = event => find("#hold").dispatchEvent(event)
-  const options = { bubbles: true, cancelable: true }
-
-  Object.assign(window, {
-    async wait(milliseconds) {
-      for (let left = milliseconds; left > 0; left--) {
-        if (++now % 250 != 0) continue
-        await settle()
-        const due = frames
-        frames = new Map()
-        for (const callback of due.values()) callback(now)
-        await settle()
-      }
-    },
-    async load() {
-      while (!find(".notice .primary")) await settle()
-    },
-    async begin() {
-      find(".notice .primary").click()
-      await wait(500)
-    },
-    click: () => find("#hold").click(),
-    mouseClick: () => send(new PointerEvent("click", { ...options, detail: 1 })),
-    pointer: way => send(new PointerEvent(`pointer${way}`, { ...options, pointerId: 1 })),
-    key: (way, key) => send(new KeyboardEvent(`key${way}`, { ...options, key })),
-    pause: () => find("[aria-label=Pause]").click(),
-    showsHawk: () => find(".hawk-view") != null,
-    whiteCount: () => parseInt(find("#white-count").textContent),
-  })
-}
-
-// Each case has the white patches that she should have three seconds after its steps.
-const cases = [
+await runCases([
   ["a bare click turns one patch", 1, () => click()],
   ["five quick bare clicks turn five", 5, async () => {
     for (let i = 0; i < 5; i++) { click(); await wait(50) }
@@ -81,14 +40,4 @@ const cases = [
     click()
     while (showsHawk()) await wait(250)
   }],
-]
-
-await withChromium(`(${addSteps})()`, async runInNewTab => {
-  for (const [title, expected, steps] of cases) {
-    const count = await runInNewTab(
-      `load().then(begin).then(${steps}).then(() => wait(3000)).then(whiteCount)`,
-    )
-    console.log(count == expected ? `ok: ${title}` : `FAILED, with ${count} white: ${title}`)
-    if (count != expected) process.exitCode = 1
-  }
-})
+])

@@ -1,0 +1,60 @@
+// Plays cases on the built site, and counts the white patches that each one leaves.
+import { withChromium } from "./chromium.mjs"
+
+// This runs in the page. As in a page test, time passes only in `wait`, at four frames a second.
+function addSteps() {
+  let now = 0, lastId = 0, frames = new Map()
+  window.requestAnimationFrame = callback => (frames.set(++lastId, callback), lastId)
+  window.cancelAnimationFrame = id => frames.delete(id)
+  Object.defineProperty(Event.prototype, "timeStamp", { get: () => now })
+
+  const settle = () => new Promise(resolve => setTimeout(resolve))
+  const find = selector => document.querySelector(selector)
+  const send = event => find("#hold").dispatchEvent(event)
+  const options = { bubbles: true, cancelable: true }
+
+  Object.assign(window, {
+    async wait(milliseconds) {
+      for (let left = milliseconds; left > 0; left--) {
+        if (++now % 250 != 0) continue
+        await settle()
+        const due = frames
+        frames = new Map()
+        for (const callback of due.values()) callback(now)
+        await settle()
+      }
+    },
+    async load() {
+      while (!find(".notice .primary")) await settle()
+    },
+    async begin() {
+      find(".notice .primary").click()
+      await wait(500)
+    },
+    click: () => find("#hold").click(),
+    mouseClick: () => send(new PointerEvent("click", { ...options, detail: 1 })),
+    pointer: way => send(new PointerEvent(`pointer${way}`, { ...options, pointerId: 1 })),
+    key(way, key, details) {
+      const code = key == " " ? "Space" : key
+      send(new KeyboardEvent(`key${way}`, { ...options, key, code, ...details }))
+    },
+    pause: () => find("[aria-label=Pause]").click(),
+    showsHawk: () => find(".hawk-view") != null,
+    whiteCount: () => parseInt(find("#white-count").textContent),
+  })
+}
+
+// Each case has a title, the white patches that she should have three seconds after its steps, and
+// those steps. They run in the page, in a new autumn, and are given the rest of the case's items.
+export async function runCases(cases) {
+  await withChromium(`(${addSteps})()`, async runInNewTab => {
+    for (const [title, expected, steps, ...items] of cases) {
+      const play = `() => (${steps})(...${JSON.stringify(items)})`
+      const count = await runInNewTab(
+        `load().then(begin).then(${play}).then(() => wait(3000)).then(whiteCount)`,
+      )
+      console.log(count == expected ? `ok: ${title}` : `FAILED, with ${count} white: ${title}`)
+      if (count != expected) process.exitCode = 1
+    }
+  })
+}

@@ -17,6 +17,7 @@ import ./views/top_bar { TopBar }
 // These cover every handler and task on the page, and game.stet says what each method may do.
 // Only Space and the button can press, and only the clock can let time go by.
 claim never uses Game.press except [press, molt.HoldButton]
+claim never uses Game.press except [play.hold_key, play.hold_pointer]
 claim never uses Game.click except [molt.HoldButton]
 claim never uses Game.step except [play.keep_time]
 
@@ -40,7 +41,7 @@ fn press(event: KeyEvent) {
     // A Space that's left over from play mustn't press whichever button gets the focus next.
     " " if play.phase == :playing or event.repeat => {
       event.prevent_default()
-      if not event.repeat { play.hold(:key(" "), event.time_stamp) }
+      play.hold_key(event)
     }
     "p" | "P" if not event.repeat => play.toggle_pause()
     "f" | "F" if not event.repeat => play.toggle_hurry()
@@ -49,8 +50,10 @@ fn press(event: KeyEvent) {
 }
 
 fn let_go(event: KeyEvent) {
+  claim play.release_key(event) called
+
   if event.key == " " and play.phase == :playing { event.prevent_default() }
-  play.release(:key(event.key), event.time_stamp)
+  play.release_key(event)
 }
 
 view Page() {

@@ -29,8 +29,34 @@ var seconds_of_view = 0.0
 
 fn millis(time_stamp: F64) -> Millis { time_stamp.to_int_clamped(0) }
 
-pub fn hold(holder: Holder, time_stamp: F64) { @game.press(holder, millis(time_stamp)) }
-pub fn release(holder: Holder, time_stamp: F64) { @game.release(holder, millis(time_stamp)) }
+// A key is known by its code, since its name can change while it's down. On a Mac, Option turns
+// Space into a no-break space.
+pub fn hold_key(event: KeyEvent) {
+  // A key is held only if its release can be heard, and will be recognized.
+  claim before Game.press(holder: holder) { holder == :key(event.code) and not event.meta }
+  claim Game.press.calls.size <= if event.repeat { 0 } else { 1 }
+
+  if not event.repeat { @game.press(:key(event.key), millis(event.time_stamp)) }
+}
+
+pub fn release_key(event: KeyEvent) {
+  claim Game.release(holder: Holder.key(event.code)) called
+
+  @game.release(:key(event.key), millis(event.time_stamp))
+}
+
+pub fn hold_pointer(event: PointerEvent) {
+  claim before Game.press(holder: holder) { holder == :pointer(event.id) }
+
+  if event.button == 0 { @game.press(:pointer(event.id), millis(event.time_stamp)) }
+}
+
+pub fn release_pointer(event: PointerEvent) {
+  claim Game.release(holder: Holder.pointer(event.id)) called
+
+  @game.release(:pointer(event.id), millis(event.time_stamp))
+}
+
 pub fn release_keys() { @game.release_keys() }
 pub fn click(is_bare: Bool, time_stamp: F64) { @game.click(is_bare, millis(time_stamp)) }
 

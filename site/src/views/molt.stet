@@ -66,16 +66,16 @@ view HoldButton() {
     aria-label="Hold to molt"
     disabled={play.phase != :playing}
     aria-disabled={@turning is none}
-    on.pointerdown={if event.button == 0 { play.hold(:pointer(event.id), event.time_stamp) }}
+    on.pointerdown={play.hold_pointer(event)}
     // With a handler for moves, the button still hears of a release that happens outside it.
     on.pointermove={}
-    on.pointerup={play.release(:pointer(event.id), event.time_stamp)}
-    on.pointercancel={play.release(:pointer(event.id), event.time_stamp)}
+    on.pointerup={play.release_pointer(event)}
+    on.pointercancel={play.release_pointer(event)}
     on.contextmenu={event.prevent_default()}
     on.keydown={
       if event.key != "Enter" { return }
       event.prevent_default()
-      if not event.repeat { play.hold(:key(event.key), event.time_stamp) }
+      play.hold_key(event)
     }
     // A screen reader or voice control sends a bare click, whose count is 0.
     on.click={play.click(event.click_count == 0, event.time_stamp)}

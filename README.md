@@ -106,15 +106,17 @@ call its methods.
   five spots, which are given below, have its color. If 4 patches stand out the hawk looks again,
   and if 10 do it dives.
 - She survives three dives, and the fourth ends the autumn.
-- Every press is worth one patch, but a key's auto-repeat isn't a press. Time spent holding counts
-  toward whatever is waiting, and the button says that she's whitening until it's all grown.
+- Every press is worth one patch, but a key's auto-repeat isn't a press, and nor is a key that goes
+  down with Ctrl, Alt or Command. Time spent holding counts toward whatever is waiting, and the button
+  says that she's whitening until it's all grown.
 - A screen reader's bare click is a tap, unless it's the first click within a tenth of a second of a
   press going down or coming up. Then it's taken to be that press's own, and adds nothing.
 - She can't molt while a hawk's view is showing, since the clock is stopped, so the button doesn't
   say that she is. Taps that were waiting are grown afterward. A press that begins during the view
   counts only if it's still down when the view closes.
 - Pausing, starting over or changing hillside drops the taps that are waiting. Opening the help or a
-  diary entry pauses, and so does leaving the window. A pause keeps the fur that has grown.
+  diary entry pauses. So does leaving the window, opening the browser's menu or dragging some text,
+  since the page can't hear a key come up then. A pause keeps the fur that has grown.
 - Once she's all white, the days go faster by themselves.
 - The best autumn is the one with the fewest escapes, and then the most hawks that never saw her.
 

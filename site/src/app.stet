@@ -36,7 +36,7 @@ fn press(event: KeyEvent) {
 
   // While Command is down, a Mac doesn't report that other keys have been let go.
   if event.key == "Meta" { play.release_keys() }
-  if event.ctrl or event.meta or event.alt { return }
+  if play.is_shortcut(event) { return }
   match event.key {
     // A Space that's left over from play mustn't press whichever button gets the focus next.
     " " if play.phase == :playing or event.repeat => {

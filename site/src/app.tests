@@ -74,6 +74,14 @@ test "leaving the tab pauses the game" {
   expect tab.is_visible("Paused")
 }
 
+test "the browser's menu pauses the game, but the molt button has none" {
+  tab = begun()
+  tab.right_click("Hold to molt")
+  expect not tab.is_visible("Paused")
+  tab.right_click(css("#hill"))
+  expect tab.is_visible("Paused")
+}
+
 test "Space molts, and doesn't press another button that has the focus" {
   tab = begun()
   wait(1s)

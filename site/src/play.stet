@@ -1,4 +1,5 @@
 // The autumn that's being played, and the clock that moves it on.
+import browser
 import ./art/scene { Scenery }
 import ./hills
 import ./rules/autumn { Pass }
@@ -29,6 +30,8 @@ var seconds_of_view = 0.0
 
 fn millis(time_stamp: F64) -> Millis { time_stamp.to_int_clamped(0) }
 
+pub fn is_shortcut(event: KeyEvent) -> Bool { event.ctrl or event.meta or event.alt }
+
 // A key is known by its code, since its name can change while it's down. On a Mac, Option turns
 // Space into a no-break space.
 pub fn hold_key(event: KeyEvent) {
@@ -36,13 +39,14 @@ pub fn hold_key(event: KeyEvent) {
   claim before Game.press(holder: holder) { holder == :key(event.code) and not event.meta }
   claim Game.press.calls.size <= if event.repeat { 0 } else { 1 }
 
-  if not event.repeat { @game.press(:key(event.key), millis(event.time_stamp)) }
+  if event.repeat or is_shortcut(event) { return }
+  @game.press(:key(event.code), millis(event.time_stamp))
 }
 
 pub fn release_key(event: KeyEvent) {
   claim Game.release(holder: Holder.key(event.code)) called
 
-  @game.release(:key(event.key), millis(event.time_stamp))
+  @game.release(:key(event.code), millis(event.time_stamp))
 }
 
 pub fn hold_pointer(event: PointerEvent) {
@@ -85,10 +89,12 @@ pub fn toggle_hurry() { @is_hurrying = not @is_hurrying }
 
 pub fn end_view() { @game.end_view() }
 
-// A key that's let go in another window is never reported.
+// A key is never reported if it's let go in another window, under the browser's menu or in a drag.
 task pause_when_left {
+  // A long touch on the molt button asks for the menu too, but the button prevents it.
+  window.on_contextmenu(event => if not event.default_prevented { pause() })
   loop {
-    await Window.wait_for(["blur"])
+    await Window.wait_for(["blur", "dragstart"])
     pause()
   }
 }

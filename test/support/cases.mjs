@@ -3,6 +3,8 @@ import { withChromium } from "./chromium.mjs"
 
 // This runs in the page. As in a page test, time passes only in `wait`, at four frames a second.
 function addSteps() {
+  localStorage.clear()  // The tabs share it.
+
   let now = 0, lastId = 0, frames = new Map()
   window.requestAnimationFrame = callback => (frames.set(++lastId, callback), lastId)
   window.cancelAnimationFrame = id => frames.delete(id)

@@ -14,7 +14,11 @@ var audio: AudioContext? = none
 // A tone that slides between two pitches, in hertz, as it dies away. Its times are in seconds.
 fn tone(shape: OscillatorType, from: F64, to: F64, length: F64, loudness: F64, delay: F64 = 0.0) {
   if not @is_on { return }
-  if @audio is none and window.supports("AudioContext") { @audio = AudioContext() }
+  if @audio is none and window.supports("AudioContext") {
+    // A browser may refuse, and a panic here would stop the clock that plays the notes.
+    @audio = AudioContext() catch _ { return }
+  }
+
   context = @audio else return
   start = context.current_time + delay
   wave = OscillatorNode(context, type: shape)

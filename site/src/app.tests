@@ -141,6 +141,15 @@ test "a Space that's still down when the game is paused doesn't resume it" {
   expect tab.is_visible("Paused")
 }
 
+test "a Space that's still down when the help opens doesn't close it" {
+  tab = begun()
+  tab.key_down("space")
+  tab.click("How to play")
+  tab.key_repeat("space")
+  tab.key_up("space")
+  expect tab.count(css("dialog")) == 1
+}
+
 test "the molt stops at the Command key, which can keep Space's release from being reported" {
   tab = begun()
   wait(1s)

@@ -141,13 +141,28 @@ test "a Space that's still down when the game is paused doesn't resume it" {
   expect tab.is_visible("Paused")
 }
 
-test "a Space that's still down when the help opens doesn't close it" {
+test "a key that's left over from molting presses nothing, whichever control stopped play" {
+  set_time_limit(120s)
   tab = begun()
-  tab.key_down("space")
-  tab.click("How to play")
-  tab.key_repeat("space")
-  tab.key_up("space")
-  expect tab.count(css("dialog")) == 1
+  tab.resize(844, 390)  // A small window is quicker to paint.
+  wait(20500ms)
+  key = each("space", "enter")
+  for control in ["Pause", "How to play", css(".diary li button")] {
+    tab.key_down(key)
+    tab.click(control)
+    before = tab.screen()
+    tab.key_repeat(key)
+    tab.key_up(key)
+    expect tab.screen() == before
+
+    // A new press of that key does work the button that has the focus.
+    if control != "Pause" {
+      tab.press(key)
+      expect tab.count(css("dialog")) == 0
+    }
+
+    tab.click("Resume")
+  }
 }
 
 test "the molt stops at the Command key, which can keep Space's release from being reported" {

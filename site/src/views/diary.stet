@@ -1,9 +1,9 @@
 // The hare's diary, with the newest hawk first. An entry opens that hawk's view again.
-import widgets/dialog
 import ../play
 import ../rules/autumn { Pass }
 import ../rules/diary { entry_for }
 import ./hawk_view { HawkView }
+import ./modal { Modal }
 
 pub view Diary() {
   var opened: Pass? = none
@@ -24,11 +24,11 @@ pub view Diary() {
     </ol>
   </section>
   if @opened is some(pass) {
-    <dialog.Dialog class="wide" aria-label="The hawk's view" on.close={@opened = none}>
+    <Modal class="wide" aria-label="The hawk's view" on.close={@opened = none}>
       <HawkView pass={pass}>
         <button autofocus on.click={@opened = none}>"Close"</button>
       </HawkView>
-    </dialog.Dialog>
+    </Modal>
   }
 }
 

@@ -1,10 +1,10 @@
 // The rules, in the player's words.
-import widgets/dialog
 import ../rules/autumn { most_escapes }
 import ../rules/hawk { glare_for_chase, glare_for_second_look }
+import ./modal { Modal }
 
 pub view Help(on.close) {
-  <dialog.Dialog aria-label="How to play" on.close={on.close()}>
+  <Modal aria-label="How to play" on.close={on.close()}>
     <h2>"How to play"</h2>
     <dl>
       <dt>"Hold to molt"</dt>
@@ -32,5 +32,5 @@ pub view Help(on.close) {
       </dd>
     </dl>
     <button class="primary" autofocus on.click={on.close()}>"Close"</button>
-  </dialog.Dialog>
+  </Modal>
 }

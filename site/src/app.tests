@@ -103,7 +103,7 @@ test "the help pauses the game" {
 }
 
 test "on a phone held either way, the hill and the button are both on the screen" {
-  (width, height) = each((360, 700), (844, 390))
+  (width, height) = each((360, 700), (844, 390), (667, 375))
   tab = begun()
   tab.resize(width, height)
   expect not tab.overflows_horizontally(css("html"))

@@ -1,4 +1,5 @@
-import test_tabs { css, open_tab, wait }
+import random
+import test_tabs { BoundingBox, BrowserTab, css, open_tab, wait }
 import ./helpers { begun, molt_for, text_of, white_count }
 
 with test_tabs
@@ -111,6 +112,56 @@ test "on a phone held either way, the hill and the button are both on the screen
     box = tab.bounding_box(css(id))
     expect 0.0 <= box.y and box.y + box.height <= F64(height)
   }
+}
+
+fn holds(outer: BoundingBox, inner: BoundingBox) -> Bool {
+  outer.x <= inner.x
+    and inner.x + inner.width <= outer.x + outer.width
+    and outer.y <= inner.y
+    and inner.y + inner.height <= outer.y + outer.height
+}
+
+// Says what's off the screen, cut off or covered while the game is paused.
+fn misfits(tab: BrowserTab, width: Int, height: Int) -> List<Text> {
+  tab.resize(width, height)
+  screen = BoundingBox { x: 0.0, y: 0.0, width: F64(width), height: F64(height) }
+  (hill, button) = (tab.bounding_box(css("#hill")), tab.bounding_box(css("#hold")))
+  meter = tab.bounding_boxes(css(".meter li"))
+
+  // The hill is 1,200 units wide, and the tips of her ears are at most 480 above its foot.
+  checks = [
+    ("the page", not tab.overflows_horizontally(css("html"))),
+    ("the top bar", tab.bounding_boxes(css("header > *")).all(box => holds(screen, box))),
+    ("the summit", hill.height * 1200.0 >= hill.width * 480.0),
+    ("the button", holds(screen, button)),
+    ("the meter", not meter.any(box => box.overlaps(button))),
+    ("the meter's words", not tab.overflows_horizontally(css(".meter li"))),
+    ("the pause card", tab.bounding_boxes(css(".notice button")).all(box => holds(hill, box))),
+  ]
+
+  checks.filter(((_, fits)) => not fits).map(((part, _)) => "{part} at {width} by {height}")
+}
+
+test "the controls fit a window of any shape, from a small phone's up" {
+  set_time_limit(120s)
+
+  // These are phones and tablets, and then each side of the sizes at which the layout changes.
+  var sizes: List<(Int, Int)> = [(320, 568), (568, 320), (667, 331), (1024, 768), (1024, 1366)]
+  sizes.extend([(480, 800), (481, 800), (960, 1080), (961, 1080), (961, 577), (961, 576)])
+  var rng = random.new(1)
+  for _ in 0..15 {
+    (short, long) = (rng.between(320, 800), rng.between(568, 1300))
+    sizes.extend([(short, long), (long, short)])
+  }
+
+  // No hillside has a longer name than this one.
+  tab = open_tab("/?hill=999999")
+  tab.set_frame_rate(4)
+  tab.click("Begin the autumn")
+  tab.click("Pause")
+  var found = List<Text>()
+  for (width, height) in sizes { found.append(misfits(tab, width, height)) }
+  expect found == []
 }
 
 test "the sound stays off once it's been turned off" {

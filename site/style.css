@@ -29,6 +29,7 @@ button:not(.primary, .ghost, .plain):hover { background: #44516a; }
 
 /* The game fills the window, with the hill as large as its shape allows. */
 .game {
+  container: game / inline-size;
   display: grid;
   grid-template:
     "top top" auto
@@ -63,6 +64,8 @@ button:not(.primary, .ghost, .plain):hover { background: #44516a; }
   justify-items: start;
   gap: 0.7rem;
   max-width: min(26rem, 100% - 2rem);
+  max-height: calc(100% - 2rem);
+  overflow-y: auto;
   padding: 1.1rem 1.3rem 1.2rem;
   border-radius: var(--radius);
   background: #171d26ee;
@@ -116,7 +119,7 @@ dialog.wide { width: min(50rem, 150dvh, 100% - 1.5rem); max-width: none; }
 /* In a small or a large window that's wider than it's tall, the same layout is just scaled. */
 @media (orientation: landscape) and ((max-width: 60rem) or (max-height: 36rem)) {
   :root { font-size: 70%; }
-  .game { min-height: 32rem; max-width: 230dvh; }
+  .game { min-height: 28rem; max-width: 230dvh; }
   .game > aside { overflow-y: auto; }
 }
 
@@ -127,6 +130,7 @@ dialog.wide { width: min(50rem, 150dvh, 100% - 1.5rem); max-width: none; }
 /* On a phone the page scrolls, and the button stays under the thumb. */
 @media (max-width: 60rem) and (orientation: portrait) {
   .game {
+    container: none;
     grid-template: "top" "stage" "side" 1fr "molt" / minmax(0, 1fr);
     gap: 0.5rem;
     height: auto;
@@ -138,5 +142,6 @@ dialog.wide { width: min(50rem, 150dvh, 100% - 1.5rem); max-width: none; }
   .game > aside { gap: 0.5rem; }
   .stage { container-type: normal; }
   #hill { position: static; display: block; height: calc((100vw - 1rem) / 1.5); }
-  .notice:not(.paused) { position: static; max-width: none; border-radius: 0; background: var(--panel); }
+  .notice:not(.paused) { position: static; max-width: none; max-height: none; border-radius: 0; background: var(--panel); }
+  .notice.paused { left: 0.5rem; gap: 0.6rem; max-width: none; padding: 0.6rem; }
 }

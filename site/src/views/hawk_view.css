@@ -39,3 +39,7 @@ h2 { color: var(--tone); font-size: clamp(1.25rem, 2.8vw, 2.4rem); line-height: 
   :global(.veil) .story { display: none; }
   :global(dialog) .hawk-view { grid-template-columns: 1fr; }
 }
+
+@media (max-width: 22rem) {
+  .gauge span { padding-left: 0.1rem; font-size: 0.6rem; }
+}

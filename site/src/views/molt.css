@@ -51,6 +51,19 @@ kbd {
   color: inherit;
 }
 
+/* Where the bar is short of room, the portrait gives way to the meter. */
+@container game (max-width: 68rem) {
+  .molt { grid-template-columns: minmax(0, 1fr) 12.5rem; gap: 0.75rem; }
+  canvas { display: none; }
+}
+
+@container game (max-width: 56rem) {
+  .molt { grid-template-columns: minmax(0, 1fr) 10rem; gap: 0.5rem; padding-inline: 0.5rem; }
+  .meter { gap: 2px; font-size: 0.65rem; }
+  button strong { font-size: 1.1rem; }
+  kbd { display: none; }
+}
+
 @media (hover: none) {
   kbd { display: none; }
 }

@@ -10,6 +10,16 @@ h1 { font-size: 1.55rem; color: var(--gold); white-space: nowrap; }
 .escapes span { display: flex; }
 .escapes small { margin-left: 0.35rem; }
 
+/* Where the bar is short of room, its words give way to its buttons. */
+@container game (max-width: 68rem) {
+  .date small, #share span { display: none; }
+}
+
+@container game (max-width: 52rem) {
+  header { column-gap: 0.75rem; }
+  h1 { font-size: 1.2rem; }
+}
+
 @media (max-width: 60rem) and (orientation: portrait) {
   header { display: grid; grid-template-columns: 1fr auto; gap: 0 0.5rem; }
   h1 { font-size: clamp(1rem, 4.8vw, 1.55rem); }
@@ -22,4 +32,8 @@ h1 { font-size: 1.55rem; color: var(--gold); white-space: nowrap; }
 @media (max-width: 30rem) {
   .tools button { width: 2rem; min-width: 0; padding: 0; }
   #share span { display: none; }
+}
+
+@media (max-width: 22rem) {
+  .date strong { font-size: 0.85rem; }
 }

@@ -3,7 +3,7 @@
 import router
 import storage
 import ./rules/autumn { Autumn }
-import ./rules/scores { Score, Scores }
+import ./rules/scores { Scores, score_for }
 import ./rules/season { Seed, highest_seed }
 
 live asked_for: Seed? = read_seed(router.query("hill") else "1")
@@ -22,12 +22,6 @@ live scores = storage.slot("scores", Scores {})
 pub live best = @scores.value.best_on(@seed)
 
 pub fn record(autumn: Autumn) {
-  if autumn.is_caught() { return }
-  score = Score {
-    seed: autumn.season.seed,
-    escapes: autumn.escapes(),
-    unseen: autumn.count_of(:unseen),
-  }
-
+  score = score_for(autumn) else return
   @scores.change(it => it.add(score))
 }

@@ -32,6 +32,12 @@ pub type Game {
     if @is_molting() { old @is_molting() }
   }
   claim every method except [press, click, end_view, step] { @promised() <= old @promised() }
+  // Only a press holds the button down, so she stops once every press has been let go.
+  claim every method except [press] {
+    every holder: Holder {
+      if @is_held_by(holder) { old @is_held_by(holder) }
+    }
+  }
   claim if @phase != :playing { not @button.is_molting() }
   // A view is of the hawk that's overhead at this very tick.
   claim if @is_viewing {
@@ -70,10 +76,15 @@ fn Game.is_running(self) -> Bool { @phase == :playing and not @is_viewing }
 // How many white patches she'll end with, if the button is let go and play goes on.
 spec fn Game.promised(self) -> Int { @button.promised(@autumn.coat) }
 
+spec fn Game.is_held_by(self, holder: Holder) -> Bool { @button.is_held_by(holder) }
+
 pub fn Game.press(edit self, holder: Holder, now: Millis) {
   spec counts = old @phase == :playing and not old @is_viewing
   claim @promised() == min(old @promised() + if counts { 1 } else { 0 }, 40)
   claim @is_molting() == (@phase == :playing)
+  claim every other: Holder {
+    @is_held_by(other) == (old @is_held_by(other) or (other == holder and @phase == :playing))
+  }
 
   if @phase != :playing { return }
   if @is_viewing { @button.press_during_view(holder, now) } else { @button.press(holder, now) }
@@ -91,13 +102,19 @@ pub fn Game.click(edit self, is_bare: Bool, now: Millis) {
 }
 
 pub fn Game.release(edit self, holder: Holder, now: Millis) {
-  claim @promised() == old @promised() and not @button.is_held_by(holder)
+  claim @promised() == old @promised()
+  claim every other: Holder {
+    @is_held_by(other) == (old @is_held_by(other) and other != holder)
+  }
 
   @button.release(holder, now)
 }
 
 pub fn Game.release_keys(edit self) {
   claim @promised() == old @promised()
+  claim every holder: Holder {
+    @is_held_by(holder) == (old @is_held_by(holder) and holder is :pointer(_))
+  }
 
   @button.release_keys()
 }
@@ -144,9 +161,7 @@ pub fn Game.step(edit self) {
   claim if runs { @autumn.tick == old @autumn.tick + 1 } else { identical(self, old self) }
   claim @autumn.coat.growth == old @autumn.coat.growth + if grows { 1 } else { 0 }
   claim @promised() >= old @promised() and @phase == old @phase
-  claim if not (any holder: Holder { (old @button).is_held_by(holder) }) {
-    @promised() == old @promised()
-  }
+  claim if not (any holder: Holder { old @is_held_by(holder) }) { @promised() == old @promised() }
 
   // Every hawk stops the clock to show its view.
   claim if runs {
@@ -175,7 +190,7 @@ pub fn a_press_and_its_click_count_once(
   game.press(holder, down)
   for _ in 0..ticks_held {
     invariant if game.phase == :playing {
-      game.button.is_held_by(holder) and game.button.awaits_click(down)
+      game.is_held_by(holder) and game.button.awaits_click(down)
     }
 
     game.step()

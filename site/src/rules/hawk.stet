@@ -39,8 +39,9 @@ fn nearest_spot(patch: Patch) -> Int {
 // All that a hawk knows of the hillside, which is whether each spot in the ring is snowy.
 pub type Ground = List<Bool> where it.size == ring_size
 
+// This spells out README.md's number, so that the claims don't follow a change to `reach`.
 spec fn is_within_reach(spot: Spot, place: Place) -> Bool {
-  (spot.column - place.column).abs() <= reach and (spot.row - place.row).abs() <= reach
+  (spot.column - place.column).abs() <= 9 and (spot.row - place.row).abs() <= 9
 }
 
 pub fn spot_at(place: Place, offset: Offset) -> Spot {

@@ -33,6 +33,12 @@ pub fn prospects(autumn: Autumn) -> List<Prospect> {
     }
   }
 
+  // Each of her three places is judged with the coat and the snow that there are now.
+  claim every prospect in result {
+    place = autumn.season.hillside.round[prospect.stop]
+    prospect.sight == look(autumn.coat, autumn.season.hillside, place, autumn.snow_depth())
+  }
+
   hillside = autumn.season.hillside
   in_round_order = List.filled_by(rests_per_day, stop => Prospect {
     stop,

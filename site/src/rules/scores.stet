@@ -1,5 +1,6 @@
 // The best autumn that's been lived through on each hillside.
 import json { Json }
+import ./autumn { Autumn, dives_in }
 import ./season { Seed }
 
 pub data Score { seed: Seed, escapes: Int, unseen: Int }
@@ -7,6 +8,19 @@ pub Score is Json
 
 pub data Scores { best: List<Score> = [] }
 pub Scores is Json
+
+// Only a hare who lived gets a score.
+pub fn score_for(autumn: Autumn) -> Score? {
+  claim (result is none) == (dives_in(autumn.passes) == 4)
+  claim if result is some(score) {
+    score.seed == autumn.season.seed
+      and score.escapes == dives_in(autumn.passes)
+      and score.unseen == autumn.passes.count(pass => pass.sight.glare() < 4)
+  }
+
+  if autumn.is_caught() { return none }
+  Score { seed: autumn.season.seed, escapes: autumn.escapes(), unseen: autumn.count_of(:unseen) }
+}
 
 // Fewer escapes come first, and then more hawks that never saw her.
 fn Score.beats(self, other: Score) -> Bool {

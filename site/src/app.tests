@@ -246,6 +246,46 @@ test "a touch that the browser cancels stops the molt" {
   expect white_count(tab) == 5
 }
 
+type Errand = pause_key | pause_button | help | leaving | menu | faster | sound | link
+
+// Does something other than molting, and goes back to play.
+fn run_errand(tab: BrowserTab, errand: Errand) {
+  match errand {
+    :pause_key => tab.press("p")
+    :pause_button => tab.click("Pause")
+    :help => {
+      tab.click("How to play")
+      tab.click("Close")
+    }
+    :leaving => {
+      tab.hide()
+      tab.show()
+    }
+    :menu => tab.right_click(css("h1"))
+    :faster => tab.double_click("Faster")
+    :sound => tab.click("Sound")
+    :link => tab.click(css("#share"))
+  }
+
+  if tab.is_disabled("Hold to molt") { tab.click("Resume") }
+}
+
+// The claims cover a game's methods, but not a handler that puts back an earlier copy of the game.
+test "no other control takes a white patch away, or adds one" {
+  set_time_limit(120s)
+  var errands = Errand.all[..] + Errand.all, rng = random.new(1)
+  rng.shuffle(edit errands)
+  tab = begun()
+  tab.resize(844, 390)  // A small window is quicker to paint.
+  for taps, errand in errands {
+    tab.press("space")
+    wait(750ms)
+    run_errand(tab, errand)
+    wait(250ms)
+    expect white_count(tab) == taps + 1
+  }
+}
+
 test "random clicks and keys break nothing" {
   set_time_limit(120s)
   begun().run_random_steps(40)

@@ -6,11 +6,21 @@ spreads white fur from her ears and feet toward her back, and no patch can turn 
 
     stet run --watch    # serves it at http://127.0.0.1:8080
     stet test           # checks the code and runs its tests, many of them in Chromium
-    stet test --scripts # also tries a screen reader's clicks on the built page, which needs node
+    stet test --scripts # also tries odd clicks, keys and audio on the built page, which needs node
     stet prove          # proves the claims
     stet release        # writes the site to site/dist
 
 It's written in Stet, whose pages are experimental. It has been tried only in Chromium.
+
+## Questions for the owner
+
+1. **Should an autumn that's under way be kept?** A reload, the browser's Back and "Start over" each
+   lose it without asking, diary and all. It could be saved, or the page could ask first.
+2. **Should a slow tap count as one patch when the days are hurrying?** A patch then takes 0.16
+   seconds, and a longer press is a hold, so eight presses of 0.2 seconds turn ten patches. A hold
+   could wait 0.4 seconds before its second patch, but she'd then molt more slowly in a hurry.
+3. **How late may a screen reader's click be?** One that comes more than 0.1 seconds after its press
+   turns a second patch. Waiting longer would instead swallow a real click that soon follows a press.
 
 ## How to play
 
@@ -36,13 +46,16 @@ call its methods.
 1. **The number of white patches never falls during an autumn, and only a press raises it.**
    *Proved:* nothing that can be done to a game turns a patch brown, except starting over, which
    begins a new autumn. Only a press or a bare click starts a molt, and fur grows only while the
-   clock runs. *Checked by the compiler,* for every handler and task: only the key handler and the
-   molt button can press, only the clock can let a tick go by, and only the pause card, the ending
-   and a change of hillside can start over. It's proved that the key handler presses only for Space.
-   *Only tested:* which events the molt button, the pause card and the ending answer to.
+   clock runs. Only a press holds the button down, and its release lets go of just that press. A key
+   is let go whatever name it comes up with, and is never held under Command, which hides releases.
+   *Checked by the compiler,* for every handler and task: only the key handler and the molt button
+   can press, only the clock can let a tick go by, and only the pause card, the ending and a change
+   of hillside can start over. It's proved that the key handler presses only for Space.
+   *Only tested:* which events the molt button, the pause card and the ending answer to, and that the
+   game pauses when the browser takes the keyboard away.
 2. **A hawk judges only exposed fur, against the ground immediately around it.**
    *Proved:* its verdict is the same however you change hidden fur, or ground that's more than nine
-   grid steps from the middle of the hare, who is 13 long. It's given her coat, her place in the
+   columns or rows from the middle of the hare, who is 13 long. It's given her coat, her place in the
    round and the snow as they are at that tick. An exposed patch stands out just when fewer than two
    of its five spots have its color, and the verdict changes at 4 such patches and at 10. So on
    ground of one color, she's unseen if all her exposed fur has that color.
@@ -63,7 +76,8 @@ call its methods.
    fewer second looks. That rests on a check as each season is dealt, since seasons are drawn from the
    seed until one passes. *Only tested:* that the drawing ends, which slow/every_seed.stet tries for
    all 999,999 seeds, and, on the first hillside, that presses on the page can do as well.
-6. **Each tap is worth one patch,** unless play is stopped first or she's already all white.
+6. **Each tap is worth one patch,** unless play is stopped first or she's already all white. A press
+   that lasts longer than a patch takes is a hold, and may be worth more.
    *Proved:* while the clock runs, a press adds one to the white patches that she'll end with,
    whatever is waiting already. So does a bare click, but a press and its own click add just one
    between them. Neither letting go nor time going by takes one away. A press during a hawk's view
@@ -78,27 +92,33 @@ call its methods.
    *Proved:* each hawk that has come is on record, once and in order, and its record never changes.
    Each one stops the clock, and the pass that's put on show is that hawk's. The entry that's made
    from a pass has its verdict and its figures. What the daily round works out for the place where
-   she is, is what a hawk would find. *Only tested:* that the page draws these, which a test reads
-   back for every hawk of two autumns, and how long a view lasts.
+   she is, is what a hawk would find, and its other places get the same coat and snow.
+   *Only tested:* that the page draws these, which a test reads back for every hawk of two autumns,
+   and how long a view lasts.
 9. **The fourth dive ends the autumn, and no earlier one does.**
    *Proved:* an autumn is over just when she has had four dives or the 24 days are up, and no tick
    goes by after that. Only the fourth dive is the one that caught her. The ending never comes early,
-   and no score is taken from an autumn that isn't over. Adding a score replaces only a worse one
-   for the same hillside. *Only tested:* that the ending does come, that a caught hare gets no score,
-   what a score counts, and that the browser remembers it.
+   and no score is taken from an autumn that isn't over. The score that's worked out for an autumn
+   counts her escapes and the hawks that never saw her, and there's none if she was caught. Adding a
+   score replaces only a worse one for the same hillside. *Only tested:* that the ending does come,
+   that this is the score that's added, and that the browser remembers it.
 
 ### Where the proofs stop
 
 - No claim says what a view draws, so the pictures, the diary's stories and the chart are only tested.
   Tests check that the snow is drawn on the spots that hawks take for snow, and that each shelter's
   outline covers the middles of just the patches that it hides. Page tests play whole autumns,
-  interrupt presses, and read back figures and pixels. No test listens to the sounds.
+  interrupt presses, read back figures and pixels, and check that the controls fit windows from
+  320 by 568 up, either way round. test/no_sound.mjs checks that notes start only when the sound is
+  on, and that play goes on without audio. No test listens to them.
 - The claims about a game cover its methods. Only play.stet can change the page's game, and it can't
   make a second one. But no claim would stop it from keeping a copy and putting that back later.
+  A page test counts her patches after pauses, the help and the other interruptions.
 - The claims about handlers rest on Stet's model of a page, which is experimental. Most claims are
   about calls that return, and it isn't proved that the page never panics.
 - test/bare_clicks.mjs sends the built page the events that a screen reader may send, with and without
-  a press. No real screen reader has been tried.
+  a press. test/lost_releases.mjs sends it keys whose release is renamed or never comes. No real
+  screen reader, Mac keyboard or browser's menu has been tried.
 
 ## What the brief left open
 

@@ -35,7 +35,7 @@ pub fn is_shortcut(event: KeyEvent) -> Bool { event.ctrl or event.meta or event.
 // A key is known by its code, since its name can change while it's down. On a Mac, Option turns
 // Space into a no-break space.
 pub fn hold_key(event: KeyEvent) {
-  // A key is held only if its release can be heard, and will be recognized.
+  // No key is held under Command, which would hide its release.
   claim before Game.press(holder: holder) { holder == :key(event.code) and not event.meta }
   claim Game.press.calls.size <= if event.repeat { 0 } else { 1 }
 

@@ -12,16 +12,6 @@ spreads white fur from her ears and feet toward her back, and no patch can turn 
 
 It's written in Stet, whose pages are experimental. It has been tried only in Chromium.
 
-## Questions for the owner
-
-1. **Should an autumn that's under way be kept?** A reload, the browser's Back and "Start over" each
-   lose it without asking, diary and all. It could be saved, or the page could ask first.
-2. **Should a slow tap count as one patch when the days are hurrying?** A patch then takes 0.16
-   seconds, and a longer press is a hold, so eight presses of 0.2 seconds turn ten patches. A hold
-   could wait 0.4 seconds before its second patch, but she'd then molt more slowly in a hurry.
-3. **How late may a screen reader's click be?** One that comes more than 0.1 seconds after its press
-   turns a second patch. Waiting longer would instead swallow a real click that soon follows a press.
-
 ## How to play
 
 - Hold **Hold to molt**, or Space. A tap turns one patch, and quick taps wait their turn. All 40
@@ -31,11 +21,21 @@ It's written in Stet, whose pages are experimental. It has been tried only in Ch
   summit down, and the dots on each little hill are her resting places.
 - **Her daily round** says which fur each shelter shows, and what a hawk would make of her there
   now. The high shelter shows what whitens first, so a half-white coat can suit a half-white hill.
+- **Try a coat**, or T, pauses and sets a whiter coat against the forecast. **Aim for this coat**
+  marks it on the meter, and a hold then stops by itself when she gets there.
 - Each hawk stops the clock to show **its view**. The **diary** keeps them all, to open again.
 - At the end, a chart sets your molt beside the safest one that the autumn allowed.
 
 The hillside's number is its seed, and is in the address, as in `?hill=7`. The browser remembers
-your best autumn on each. An autumn that's under way isn't saved, so a reload starts a new one.
+your best autumn on each.
+
+## Limits
+
+- An autumn that's under way isn't saved. A reload, the browser's Back and "Start over" each lose
+  it, diary and all, and the page doesn't ask first.
+- A press that outlasts a patch is a hold at either speed. Faster quickens the molt too, so a patch
+  then takes 0.16 seconds in place of 0.4. The help warns of that.
+- A screen reader's click that comes more than a tenth of a second after its press is a second tap.
 
 ## The rules that it keeps
 
@@ -102,6 +102,12 @@ call its methods.
    counts her escapes and the hawks that never saw her, and there's none if she was caught. Adding a
    score replaces only a worse one for the same hillside. *Only tested:* that the ending does come,
    that this is the score that's added, and that the browser remembers it.
+10. **The trial is honest.** A hawk that meets a cell's coat at that place and time finds a count
+    within the cell's range.
+11. **The trial gives nothing away.** It knows no more of the coming snow than the forecast says, and
+    nothing of when hawks come.
+12. **Trying or aiming never changes her coat or the weather, and an aim only ends a hold.** Each tap
+    is still worth one patch.
 
 ### Where the proofs stop
 
@@ -120,6 +126,26 @@ call its methods.
   a press. test/lost_releases.mjs sends it keys whose release is renamed or never comes. No real
   screen reader, Mac keyboard or browser's menu has been tried.
 
+## The trial and the aim
+
+The trial opens at any time before the autumn ends, including the welcome. It opens and closes as the
+help does. Its slider runs from her count to 40, and starts at her aim if she has one. Its table has
+a row for each of her places, in the order of her day. "Now" judges the trial coat on the snow that's
+lying, and a forecast day's cell gives:
+
+- The snow that's possible as that rest ends. At noon it's the forecast's range. In the morning it's
+  from 5 cm under that to 4 over, and in the evening from 4 under to 5 over, within 0 to 30.
+- The fewest and most patches that stand out at any depth that rounds into that range, with their
+  verdicts. Equal ends are said once.
+- A strip from the least snow to the most, colored by the verdict at each millimeter.
+- "only 23 by then", if she couldn't grow the trial coat in time even by holding from now. The cell
+  then judges the whitest coat that she could have. Part-grown fur counts toward that.
+
+An aim can be any coat that's whiter than hers, and never starts a molt. When she reaches it, it's
+cleared, and every press that's down ends as if let go. Waiting taps are still grown, even past the
+aim, and a fresh press carries on. A new aim replaces the old, and a pause keeps it. The trial can
+clear it, and so does starting over or changing hillside.
+
 ## What the brief left open
 
 - A hawk looks at a ring of 24 spots around her. An exposed patch blends in if at least two of its
@@ -134,9 +160,12 @@ call its methods.
 - She can't molt while a hawk's view is showing, since the clock is stopped, so the button doesn't
   say that she is. Taps that were waiting are grown afterward. A press that begins during the view
   counts only if it's still down when the view closes.
-- Pausing, starting over or changing hillside drops the taps that are waiting. Opening the help or a
-  diary entry pauses. So does leaving the window, opening the browser's menu or dragging some text,
-  since the page can't hear a key come up then. A pause keeps the fur that has grown.
+- Pausing, starting over or changing hillside drops the taps that are waiting. Opening the help, the
+  trial or a diary entry pauses. So does leaving the window, opening the browser's menu or dragging
+  some text, since the page can't hear a key come up then. A pause keeps the fur that has grown.
+- The trial doesn't open during the view of the hawk that caught her, since the autumn has ended. An
+  aim that she never reached is gone at the ending. Clearing an aim leaves the trial open, and
+  changing hillside closes it.
 - Once she's all white, the days go faster by themselves.
 - The best autumn is the one with the fewest escapes, and then the most hawks that never saw her.
 

@@ -40,28 +40,32 @@ pub fn entry_for(pass: Pass, is_fatal: Bool) -> Entry {
   }
 }
 
-// Names the fur that has the most patches that pass a test, such as "white ears".
-fn most_of(sight: Sight, is_counted: fn(PatchNumber) -> Bool) -> Text? {
-  var counts = Map<(Part, Bool), Int>()
+data Fur { part: Part, is_white: Bool }
+
+fn Fur.name(self) -> Text { "{if @is_white { "white" } else { "brown" }} {@part.name}" }
+
+// The fur that has the most patches that pass a test, such as her white ears.
+fn most_of(sight: Sight, is_counted: fn(PatchNumber) -> Bool) -> Fur? {
+  var counts = Map<Fur, Int>()
   for i in 0..patch_count {
     if is_counted(i) {
-      counts.get_or_insert((patches[i].part, sight.coat.is_white(i)), 0) += 1
+      counts.get_or_insert(Fur { part: patches[i].part, is_white: sight.coat.is_white(i) }, 0) += 1
     }
   }
 
-  (part, is_white) = try counts.keys().max_by(fur => counts.get(fur) else 0)
-  "{if is_white { "white" } else { "brown" }} {part.name}"
+  counts.keys().max_by(fur => counts.get(fur) else 0)
 }
 
 fn opening(sight: Sight) -> Text {
   shelter = sight.place.shelter
   giveaway = most_of(sight, patch => sight.stands_out(patch))
   if giveaway is some(fur) and sight.verdict() != :unseen {
-    return "I lay {shelter.place}, but my {fur} showed against the ground."
+    ground = if fur.is_white { "bare earth" } else { "snow" }
+    return "I lay {shelter.place}, but my {fur.name()} showed against the {ground}."
   }
 
   if most_of(sight, patch => sight.is_saved_by_shelter(patch)) is some(fur) {
-    return "The {shelter.title.lower_ascii()} hid my {fur}."
+    return "The {shelter.title.lower_ascii()} hid my {fur.name()}."
   }
 
   match giveaway {

@@ -12,11 +12,16 @@ test "an escape names the fur that gave her away" {
   expect entry(:heather, 10, true) == Entry {
     when: "5 November, noon",
     outcome: :escape,
-    story: "I lay in the heather, but my brown back showed against the ground. The hawk struck the ground where I had been.",
+    story: "I lay in the heather, but my brown back showed against the snow. The hawk struck the ground where I had been.",
     figures: "16 of 22 exposed patches stood out",
   }
 
   expect entry(:heather, 10, true, is_fatal: true).outcome == :caught
+}
+
+test "white fur shows against the bare earth, and brown against the snow, in the same coat" {
+  expect entry(:boulder, 6, false).story.contains("my white ears showed against the bare earth.")
+  expect entry(:boulder, 6, true).story.contains("my brown face showed against the snow.")
 }
 
 test "hidden fur is never blamed" {

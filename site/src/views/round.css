@@ -23,7 +23,4 @@ canvas { width: 4rem; height: 4rem; border-radius: 8px; }
 @media (max-width: 36rem) {
   li { padding-block: 0.15rem; }
   canvas { width: 2.6rem; height: 2.6rem; }
-
-  /* The dots on the forecast's hills say much the same. */
-  .settles { display: none; }
 }

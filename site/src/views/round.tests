@@ -1,4 +1,4 @@
-import test_tabs { open_tab }
+import test_tabs { css, open_tab }
 import ../helpers { begun, molt_for, shade_at, text_of }
 
 with test_tabs
@@ -10,6 +10,13 @@ test "the round is listed from the top of the hill down" {
     == "Shows ears, face | Shows ears, face, back | Shows feet, rump, flanks"
   expect text_of(tab, ".settles") == "Whitens at 3–8 cm | Whitens at 9–14 cm | Whitens at 16–21 cm"
   expect text_of(tab, ".places [aria-current=true] p") == "Long grass morning"
+}
+
+test "an upright phone says when each place whitens" {
+  tab = open_tab("/")
+  tab.resize(320, 568)
+  expect ["3–8", "9–14", "16–21"].all(depths => tab.is_visible("Whitens at {depths} cm"))
+  expect not tab.overflows_horizontally(css(".places"))
 }
 
 test "on bare ground, each place counts just the white fur that it shows" {

@@ -1,6 +1,6 @@
 import random
 import test_tabs { BoundingBox, BrowserTab, css, open_tab, wait }
-import ./helpers { begun, molt_for, text_of, white_count }
+import ./helpers { begun, holds, molt_for, text_of, white_count }
 
 with test_tabs
 
@@ -112,13 +112,6 @@ test "on a phone held either way, the hill and the button are both on the screen
     box = tab.bounding_box(css(id))
     expect 0.0 <= box.y and box.y + box.height <= F64(height)
   }
-}
-
-fn holds(outer: BoundingBox, inner: BoundingBox) -> Bool {
-  outer.x <= inner.x
-    and inner.x + inner.width <= outer.x + outer.width
-    and outer.y <= inner.y
-    and inner.y + inner.height <= outer.y + outer.height
 }
 
 // Says what's off the screen, cut off or covered while the game is paused.

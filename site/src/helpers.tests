@@ -1,4 +1,4 @@
-import test_tabs { BrowserTab, css, open_tab, wait }
+import test_tabs { BoundingBox, BrowserTab, css, open_tab, wait }
 
 // Opens the first hillside and begins. At four frames a second, each frame is exactly five ticks.
 pub fn begun() -> BrowserTab {
@@ -19,6 +19,13 @@ pub fn molt_for(tab: BrowserTab, time: Duration) {
   tab.key_down("space")
   wait(time)
   tab.key_up("space")
+}
+
+pub fn holds(outer: BoundingBox, inner: BoundingBox) -> Bool {
+  outer.x <= inner.x
+    and inner.x + inner.width <= outer.x + outer.width
+    and outer.y <= inner.y
+    and inner.y + inner.height <= outer.y + outer.height
 }
 
 pub type Shade = white | brown | marked | other

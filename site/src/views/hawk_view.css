@@ -5,12 +5,18 @@
   gap: clamp(0.75rem, 3vw, 2.25rem);
 }
 
+figure { display: grid; justify-items: center; gap: 0.6rem; margin: 0; }
+figcaption { margin: 0; color: var(--faint); font-size: 0.85rem; line-height: 1.2; text-align: center; text-wrap: balance; }
+
 canvas {
   width: 100%;
   height: auto;
   border-radius: 50%;
   box-shadow: 0 0 0 3px var(--tone), 0 0 50px #000a;
 }
+
+/* Over the hillside, the picture leaves room for its caption. */
+:global(.veil) canvas { max-width: calc(100cqh - 6.5rem); }
 
 .words { display: grid; justify-items: start; gap: 0.6rem; }
 h2 { color: var(--tone); font-size: clamp(1.25rem, 2.8vw, 2.4rem); line-height: 1.05; }
@@ -34,6 +40,9 @@ h2 { color: var(--tone); font-size: clamp(1.25rem, 2.8vw, 2.4rem); line-height: 
 @media (max-width: 36rem) {
   .words { gap: 0.3rem; font-size: 0.85rem; line-height: 1.3; }
   .gauge { gap: 2px; }
+  figure { gap: 0.4rem; }
+  figcaption { font-size: 0.72rem; }
+  canvas { width: 88%; }
 
   /* Over the hillside there's no room for the story, but it's in the diary. */
   :global(.veil) .story { display: none; }

@@ -27,14 +27,17 @@ pub view HawkView(pass: Pass, children: view()) {
   live entry = entry_for(pass, play.autumn.was_caught_in(pass))
 
   <div class="hawk-view outcome-{@entry.outcome.name}">
-    <canvas
-      key={pass.rest}
-      width="720"
-      height="720"
-      role="img"
-      aria-label="The hare {pass.sight.place.shelter.place}, as the hawk saw her"
-      on.mount={paint(element, pass)}
-    ></canvas>
+    <figure>
+      <canvas
+        key={pass.rest}
+        width="720"
+        height="720"
+        role="img"
+        aria-label="The hare {pass.sight.place.shelter.place}, as the hawk saw her"
+        on.mount={paint(element, pass)}
+      ></canvas>
+      <figcaption>"The ring of dots is the ground that the hawk compares her with."</figcaption>
+    </figure>
     <div class="words">
       <small>"The hawk's view · {@entry.when}"</small>
       <h2>{@entry.outcome.headline}</h2>

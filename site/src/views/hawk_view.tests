@@ -1,5 +1,5 @@
 import test_tabs { becomes_true, css, open_tab, wait }
-import ../helpers { begun, molt_for, shade_at, text_of, white_count }
+import ../helpers { begun, holds, molt_for, shade_at, text_of, white_count }
 import ../rules/coat { Coat }
 import ../rules/season { Season }
 
@@ -21,6 +21,19 @@ test "a hawk's view marks the white fur that gave her away, and costs her an esc
   expect shade_at(tab, ".hawk-view canvas", 0.672, 0.52) == :marked
   expect shade_at(tab, ".hawk-view canvas", 0.43, 0.46) == :brown
   expect shade_at(tab, ".hawk-view canvas", 0.415, 0.203) == :brown
+}
+
+test "a hawk's view says what its ring of dots is, and has room to on any screen" {
+  set_time_limit(120s)
+  tab = begun()
+  tab.set_reduced_motion(true)
+  molt_for(tab, 9s)
+  wait(8500ms)
+  for (width, height) in [(320, 568), (390, 800), (568, 320), (844, 390), (961, 577), (1280, 800)] {
+    tab.resize(width, height)
+    expect tab.is_visible("The ring of dots is the ground that the hawk compares her with.")
+    expect holds(tab.bounding_box(css("#hill")), tab.bounding_box(css(".hawk-view")))
+  }
 }
 
 test "time and the molt stand still during a hawk's view, and then go on" {

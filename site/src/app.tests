@@ -99,6 +99,7 @@ test "the help pauses the game" {
   wait(5s)
   expect tab.has_text(css("dialog"), "If 4 stand out it looks again, and if 10 do it dives.")
   expect tab.has_text(css("dialog"), "A tap turns one patch, and quick taps wait their turn.")
+  expect tab.has_text(css("dialog"), "Faster quickens the molt too")
   tab.click("Close")
   expect tab.is_visible("Paused") and text_of(tab, "#date") == "1 November, morning"
 }

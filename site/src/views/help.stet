@@ -12,7 +12,8 @@ pub view Help(on.close) {
         "Hold the button, or Space, and white fur spreads from her ears and feet toward her back. "
         "A tap turns one patch, and quick taps wait their turn. "
         "A whole coat takes over two days, and none of it can be undone. "
-        "P pauses, and F makes the days go faster."
+        "P pauses, and F makes the days go faster. "
+        "Faster quickens the molt too, so a slow tap may turn more than one patch."
       </dd>
       <dt>"Read the forecast"</dt>
       <dd>

@@ -13,6 +13,7 @@ import ./views/molt { MoltBar }
 import ./views/round { Round }
 import ./views/stage { Hill }
 import ./views/top_bar { TopBar }
+import ./views/trial { Trial }
 
 // These cover every handler and task on the page, and game.stet says what each method may do.
 // Only Space and the button can press, and only the clock can let time go by.
@@ -45,6 +46,7 @@ fn press(event: KeyEvent) {
     }
     "p" | "P" if not event.repeat => play.toggle_pause()
     "f" | "F" if not event.repeat => play.toggle_hurry()
+    "t" | "T" if not event.repeat => trial.open()
     else => {}
   }
 }
@@ -75,6 +77,7 @@ view Page() {
       <Round/>
       <Diary key={play.autumn.season.seed}/>
     </aside>
+    if trial.is_open { <Trial/> }
     <toasts.ToastList/>
     <tooltips.Tooltips/>
   </main>

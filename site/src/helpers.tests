@@ -21,6 +21,38 @@ pub fn molt_for(tab: BrowserTab, time: Duration) {
   tab.key_up("space")
 }
 
+pub type Means = space | enter | mouse | finger
+
+pub fn tap(tab: BrowserTab, means: Means) {
+  match means {
+    :space | :enter => tab.press(means.name)
+    :mouse => tab.click("Hold to molt")
+    :finger => tab.tap("Hold to molt")
+  }
+}
+
+// Returns just after the last tap.
+pub fn tap_times(tab: BrowserTab, count: Int, apart: Duration, means: Means = :space) {
+  for i in 0..count {
+    if i > 0 { wait(apart) }
+    tap(tab, means)
+  }
+}
+
+pub fn says_whitening(tab: BrowserTab) -> Bool {
+  text_of(tab, "#hold small").starts_with("Whitening")
+}
+
+pub fn shows_hawk(tab: BrowserTab) -> Bool { tab.count(css(".hawk-view")) == 1 }
+
+// Begins, and lets this much time go by. From then on there's a frame for each tick.
+pub fn playing_at(time: Duration) -> BrowserTab {
+  tab = begun()
+  wait(time)
+  tab.set_frame_rate(20)
+  tab
+}
+
 pub fn holds(outer: BoundingBox, inner: BoundingBox) -> Bool {
   outer.x <= inner.x
     and inner.x + inner.width <= outer.x + outer.width

@@ -1,26 +1,28 @@
 .molt {
   grid-area: molt;
   display: grid;
-  grid-template-columns: auto minmax(0, 1fr) 14.5rem;
+  grid-template: "hare count try hold" auto "hare meter meter hold" auto / auto minmax(0, 1fr) auto 14.5rem;
   align-items: center;
-  gap: 1.1rem;
+  gap: 0.3rem 1.1rem;
   padding: 0.6rem 0.8rem;
   border-radius: var(--radius);
   background: var(--panel);
 }
 
-canvas { width: 6.4rem; height: auto; }
-.progress { display: grid; gap: 0.4rem; color: var(--faint); }
-.progress strong { color: var(--ink); font: 600 1.2rem var(--font-heading); }
+.molt :global(canvas) { grid-area: hare; width: 6.4rem; height: auto; }
+#try { grid-area: try; }
+.count { grid-area: count; color: var(--faint); }
+.count strong { color: var(--ink); font: 600 1.2rem var(--font-heading); }
 
-.meter { display: flex; gap: 5px; margin: 0; padding: 0; list-style: none; font-size: 0.78rem; }
+.meter { grid-area: meter; display: flex; gap: 5px; margin: 0; padding: 0; list-style: none; font-size: 0.78rem; }
 .meter li { flex-basis: 0; min-width: 0; margin: 0; text-align: center; }
 .meter li.turning { color: var(--gold); }
 .meter span { display: flex; gap: 1px; overflow: hidden; margin-bottom: 2px; border-radius: 5px; }
 .meter i { flex: 1; height: 0.95rem; background: var(--fur); transition: background 0.2s; }
 .meter i.white { background: var(--snow); }
 
-button {
+#hold {
+  grid-area: hold;
   display: grid;
   place-content: center;
   gap: 0.15rem;
@@ -38,9 +40,9 @@ button {
 
 button strong { font: 700 1.35rem var(--font-heading); }
 button small { color: inherit; font-size: 0.82rem; }
-button.held { background: var(--snow); box-shadow: 0 0 22px #dbe8ff88; translate: 0 4px; }
-button:disabled { opacity: 0.45; }
-button[aria-disabled="true"] { background: var(--rule); box-shadow: none; color: var(--ink); opacity: 1; }
+#hold.held { background: var(--snow); box-shadow: 0 0 22px #dbe8ff88; translate: 0 4px; }
+#hold:disabled { opacity: 0.45; }
+#hold[aria-disabled="true"] { background: var(--rule); box-shadow: none; color: var(--ink); opacity: 1; }
 
 kbd {
   margin-left: 0.5rem;
@@ -53,12 +55,13 @@ kbd {
 
 /* Where the bar is short of room, the portrait gives way to the meter. */
 @container game (max-width: 68rem) {
-  .molt { grid-template-columns: minmax(0, 1fr) 12.5rem; gap: 0.75rem; }
-  canvas { display: none; }
+  .molt { grid-template: "count try hold" auto "meter meter hold" auto / minmax(0, 1fr) auto 12.5rem; column-gap: 0.75rem; }
+  .molt :global(canvas) { display: none; }
 }
 
 @container game (max-width: 56rem) {
-  .molt { grid-template-columns: minmax(0, 1fr) 10rem; gap: 0.5rem; padding-inline: 0.5rem; }
+  .molt { grid-template: "count try" auto "meter hold" auto / minmax(0, 1fr) 10rem; column-gap: 0.5rem; padding-inline: 0.5rem; }
+  #hold { height: 3.6rem; }
   .meter { gap: 2px; font-size: 0.65rem; }
   button strong { font-size: 1.1rem; }
   kbd { display: none; }
@@ -72,8 +75,8 @@ kbd {
   .molt {
     position: sticky;
     bottom: 0;
-    grid-template-columns: auto minmax(0, 1fr);
-    gap: 0.3rem 0.75rem;
+    grid-template: "hare count count" auto "hare meter meter" auto "try try hold" auto / auto 1rem minmax(0, 1fr);
+    gap: 0.2rem 0.75rem;
     margin: 0 -0.5rem;
     padding: 0.4rem 0.75rem 0.8rem;
     border-radius: var(--radius) var(--radius) 0 0;
@@ -81,9 +84,9 @@ kbd {
   }
 
   .molt.idle { position: static; }
-  canvas { width: 4.2rem; }
-  .progress { gap: 0.1rem; }
+  .molt :global(canvas) { width: 4.2rem; }
   .meter { gap: 3px; font-size: 0.7rem; }
   .meter i { height: 0.6rem; }
-  button { grid-column: 1 / -1; height: 3.6rem; }
+  #try { height: 100%; padding-inline: 0; border-radius: 14px; }
+  #hold { height: 3.6rem; }
 }

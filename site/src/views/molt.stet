@@ -1,43 +1,31 @@
 // The one control that changes the coat, and a picture and a meter of how far that has got.
-import browser
 import ../play
 import ../rules/body { Part, patch_count, patches }
 import ../rules/coat { Coat }
+import ./portrait { Portrait }
+import ./trial
 
 pub view MoltBar() {
   live coat = play.autumn.coat
 
   <section class="molt" class.idle={play.phase is :ready | :over} aria-label="Her coat">
-    <Portrait coat={@coat}/>
-    <div class="progress">
-      <p>
-        <strong id="white-count">"{@coat.white_count()} of {patch_count}"</strong>" patches white"
-      </p>
-      <Meter coat={@coat}/>
-    </div>
+    <Portrait coat={@coat} id="portrait" aria-hidden="true"/>
+    <p class="count">
+      <strong id="white-count">"{@coat.white_count()} of {patch_count}"</strong>" patches white"
+    </p>
+    <Meter coat={@coat}/>
+    <button
+      id="try"
+      class="small"
+      data-tip="Try a whiter coat against the forecast"
+      data-tip-keys="T"
+      disabled={not trial.can_open}
+      on.click={trial.open()}
+    >
+      "Try a coat"
+    </button>
     <HoldButton/>
   </section>
-}
-
-view Portrait(coat: Coat) {
-  var canvas: HTMLCanvasElement? = none
-
-  task paint {
-    restart on @canvas, coat
-
-    pen = @canvas?.get_context("2d") else return
-    pen.reset()
-    pen.set_transform(1.7, 0, 0, 1.7, 122, 132)
-    play.scenery.hare.draw(pen, coat)
-  }
-
-  <canvas
-    id="portrait"
-    width="260"
-    height="204"
-    aria-hidden="true"
-    on.mount={@canvas = element}
-  ></canvas>
 }
 
 view Meter(coat: Coat) {

@@ -1,37 +1,10 @@
 import random
 import test_tabs { BrowserTab, becomes_true, css, wait }
-import ../helpers { begun, text_of, white_count }
+import ../helpers {
+  Means, begun, playing_at, says_whitening, shows_hawk, tap, tap_times, text_of, white_count,
+}
 
 with test_tabs
-
-type Means = space | enter | mouse | finger
-
-fn tap(tab: BrowserTab, means: Means) {
-  match means {
-    :space | :enter => tab.press(means.name)
-    :mouse => tab.click("Hold to molt")
-    :finger => tab.tap("Hold to molt")
-  }
-}
-
-// Returns just after the last tap.
-fn tap_times(tab: BrowserTab, count: Int, apart: Duration, means: Means = :space) {
-  for i in 0..count {
-    if i > 0 { wait(apart) }
-    tap(tab, means)
-  }
-}
-
-fn says_whitening(tab: BrowserTab) -> Bool { text_of(tab, "#hold small").starts_with("Whitening") }
-fn shows_hawk(tab: BrowserTab) -> Bool { tab.count(css(".hawk-view")) == 1 }
-
-// Begins, and lets this much time go by. From then on there's a frame for each tick.
-fn playing_at(time: Duration) -> BrowserTab {
-  tab = begun()
-  wait(time)
-  tab.set_frame_rate(20)
-  tab
-}
 
 test "five quick taps turn five patches" {
   (means, apart) =

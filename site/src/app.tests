@@ -1,6 +1,6 @@
 import random
 import test_tabs { BoundingBox, BrowserTab, css, open_tab, wait }
-import ./helpers { begun, holds, molt_for, text_of, white_count }
+import ./helpers { begun, holds, molt_for, text_of, white_count, window_sizes }
 
 with test_tabs
 
@@ -120,6 +120,7 @@ fn misfits(tab: BrowserTab, width: Int, height: Int) -> List<Text> {
   tab.resize(width, height)
   screen = BoundingBox { x: 0.0, y: 0.0, width: F64(width), height: F64(height) }
   (hill, button) = (tab.bounding_box(css("#hill")), tab.bounding_box(css("#hold")))
+  trial = tab.bounding_box("Try a coat")
   meter = tab.bounding_boxes(css(".meter li"))
 
   // The hill is 1,200 units wide, and the tips of her ears are at most 480 above its foot.
@@ -128,6 +129,10 @@ fn misfits(tab: BrowserTab, width: Int, height: Int) -> List<Text> {
     ("the top bar", tab.bounding_boxes(css("header > *")).all(box => holds(screen, box))),
     ("the summit", hill.height * 1200.0 >= hill.width * 480.0),
     ("the button", holds(screen, button)),
+    (
+      "the trial's button",
+      holds(screen, trial) and not (meter + [button]).any(box => box.overlaps(trial)),
+    ),
     ("the meter", not meter.any(box => box.overlaps(button))),
     ("the meter's words", not tab.overflows_horizontally(css(".meter li"))),
     ("the pause card", tab.bounding_boxes(css(".notice button")).all(box => holds(hill, box))),
@@ -139,22 +144,13 @@ fn misfits(tab: BrowserTab, width: Int, height: Int) -> List<Text> {
 test "the controls fit a window of any shape, from a small phone's up" {
   set_time_limit(120s)
 
-  // These are phones and tablets, and then each side of the sizes at which the layout changes.
-  var sizes: List<(Int, Int)> = [(320, 568), (568, 320), (667, 331), (1024, 768), (1024, 1366)]
-  sizes.extend([(480, 800), (481, 800), (960, 1080), (961, 1080), (961, 577), (961, 576)])
-  var rng = random.new(1)
-  for _ in 0..15 {
-    (short, long) = (rng.between(320, 800), rng.between(568, 1300))
-    sizes.extend([(short, long), (long, short)])
-  }
-
   // No hillside has a longer name than this one.
   tab = open_tab("/?hill=999999")
   tab.set_frame_rate(4)
   tab.click("Begin the autumn")
   tab.click("Pause")
   var found = List<Text>()
-  for (width, height) in sizes { found.append(misfits(tab, width, height)) }
+  for (width, height) in window_sizes() { found.append(misfits(tab, width, height)) }
   expect found == []
 }
 

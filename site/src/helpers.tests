@@ -1,3 +1,4 @@
+import random
 import test_tabs { BoundingBox, BrowserTab, css, open_tab, wait }
 
 // Opens the first hillside and begins. At four frames a second, each frame is exactly five ticks.
@@ -51,6 +52,30 @@ pub fn playing_at(time: Duration) -> BrowserTab {
   wait(time)
   tab.set_frame_rate(20)
   tab
+}
+
+pub const slider = "White patches"
+
+// The slider's least value, its present one and its greatest.
+pub fn slider_reading(tab: BrowserTab) -> Text {
+  [
+    tab.attribute(slider, "min") else "",
+    tab.value(slider),
+    tab.attribute(slider, "max") else "",
+  ].join(" ")
+}
+
+pub fn window_sizes() -> List<(Int, Int)> {
+  // These are phones and tablets, and then each side of the sizes at which the layout changes.
+  var sizes: List<(Int, Int)> = [(320, 568), (568, 320), (667, 331), (1024, 768), (1024, 1366)]
+  sizes.extend([(480, 800), (481, 800), (960, 1080), (961, 1080), (961, 577), (961, 576)])
+  var rng = random.new(1)
+  for _ in 0..15 {
+    (short, long) = (rng.between(320, 800), rng.between(568, 1300))
+    sizes.extend([(short, long), (long, short)])
+  }
+
+  sizes
 }
 
 pub fn holds(outer: BoundingBox, inner: BoundingBox) -> Bool {

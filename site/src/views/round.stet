@@ -7,7 +7,7 @@ import ../rules/hawk { Verdict }
 import ../rules/prospects { Prospect, prospects }
 import ./stage
 
-table advice_for(verdict: Verdict) -> Str {
+pub table advice_for(verdict: Verdict) -> Str {
   :unseen      => "Hidden"
   :second_look => "Risky"
   :chase       => "Danger"

@@ -1,19 +1,23 @@
+/* The top edge is fixed, so that the slider stays under the finger when the table's height changes. */
 :global(dialog.trial) {
+  --top: max(0.5rem, 50dvh - 23rem);
   display: flex;
   flex-direction: column;
-  gap: 0.75rem;
+  gap: 0.5rem;
   width: min(62rem, 100% - 1rem);
   max-width: none;
-  max-height: calc(100dvh - 1rem);
-  padding: clamp(0.75rem, 3vmin, 1.5rem);
+  max-height: calc(100dvh - var(--top) - 0.5rem);
+  margin: var(--top) auto auto;
+  padding: clamp(0.5rem, 2.8vmin, 1.5rem);
 }
+
+:global(dialog.trial > *) { margin: 0; }
 
 header {
   display: grid;
   grid-template: "hare title count" auto "hare slider slider" auto / auto minmax(0, 1fr) auto;
   align-items: center;
   gap: 0 1rem;
-  margin: 0;
 }
 
 header :global(canvas) { grid-area: hare; width: clamp(5rem, 17vmin, 8rem); height: auto; }
@@ -22,7 +26,7 @@ header p { grid-area: count; color: var(--faint); }
 header strong { color: var(--ink); font: 600 1.2rem var(--font-heading); }
 input { grid-area: slider; width: 100%; height: 2rem; margin: 0; }
 
-footer { display: flex; flex-wrap: wrap; justify-content: end; gap: 0.5rem; margin: 0; }
+footer { display: flex; flex-wrap: wrap; justify-content: end; gap: 0.5rem; padding: 0; }
 
 @media (max-width: 36rem) and (orientation: portrait) {
   header { grid-template: "hare title" auto "hare count" auto "slider slider" auto / auto minmax(0, 1fr); }

@@ -5,6 +5,7 @@ import ../rules/body { patch_count }
 import ../rules/coat { Coat, WhiteCount }
 import ./modal { Modal }
 import ./portrait { Portrait }
+import ./trial_table { TrialTable }
 
 pub var is_open = false
 pub live can_open = not play.autumn.is_over()
@@ -37,7 +38,7 @@ pub view Trial() {
       />
       <h2 id="trial-title">"A trial coat"</h2>
       <p>
-        <strong id="trial-count">"{@white} of {patch_count}"</strong>" white. She has {@count}."
+        <strong id="trial-count">"{@white} of {patch_count}"</strong>" patches white"
       </p>
       <input
         id="trial-slider"
@@ -49,6 +50,7 @@ pub view Trial() {
         autofocus
       />
     </header>
+    <TrialTable white={@white}/>
     <footer>
       <button on.click={close()}>"Close"</button>
     </footer>

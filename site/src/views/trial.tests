@@ -1,20 +1,11 @@
 import test_tabs { BrowserTab, becomes_true, css, open_tab, wait }
-import ../helpers { begun, playing_at, shade_at, shows_hawk, tap_times, text_of, white_count }
+import ../helpers {
+  begun, playing_at, shade_at, shows_hawk, slider, slider_reading, tap_times, text_of, white_count,
+}
 
 with test_tabs
 
-const slider = "White patches"
-
 fn shows_trial(tab: BrowserTab) -> Bool { tab.count(css("dialog.trial")) == 1 }
-
-// The slider's least value, its present one and its greatest.
-fn slider_reading(tab: BrowserTab) -> Text {
-  [
-    tab.attribute(slider, "min") else "",
-    tab.value(slider),
-    tab.attribute(slider, "max") else "",
-  ].join(" ")
-}
 
 test "the trial opens from the welcome, and closes as the help does" {
   tab = open_tab("/")
@@ -43,7 +34,7 @@ test "the keys, the mouse and a finger move the slider, and only the trial's pic
   tab.press("t")
   for _ in 0..7 { tab.press("right") }
   tab.press("left")
-  expect text_of(tab, ".trial header p") == "6 of 40 white. She has 0."
+  expect text_of(tab, ".trial header p") == "6 of 40 patches white"
 
   // These are her ear and her back.
   expect shade_at(tab, ".trial canvas", 0.606, 0.18) == :white

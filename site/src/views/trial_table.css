@@ -1,0 +1,38 @@
+/* The columns keep their widths as the slider moves. */
+:global(.trial table) { width: 100%; table-layout: fixed; }
+
+:global(.trial table :is(th, td)) {
+  height: auto;
+  padding: 0.45rem 0.5rem;
+  border: none;
+  background: var(--night);
+  box-shadow: inset 0 -1px var(--rule);
+  font-size: clamp(0.72rem, 1.7vw, 0.94rem);
+  font-variant-numeric: tabular-nums;
+  line-height: 1.3;
+  vertical-align: top;
+  white-space: normal;
+}
+
+tr th[scope="row"] { position: static; color: var(--ink); font-weight: 600; }
+th small { display: block; font-size: inherit; font-weight: normal; }
+
+.verdicts strong { color: var(--tone); }
+.snow { position: relative; color: var(--faint); }
+.only { font-style: italic; }
+.key { font-size: 0.78rem; }
+
+.strip { display: flex; overflow: hidden; height: 0.55rem; margin-block: 0.2rem; border-radius: 3px; }
+.strip i { flex-basis: 0; background: var(--tone); }
+
+/* An upright phone draws the same table with the places across and the days down. */
+@media (max-width: 36rem) and (orientation: portrait) {
+  :global(.trial table) { display: grid; grid-template: repeat(6, auto) / min-content repeat(3, minmax(0, 1fr)); }
+  :global(.trial table :is(thead, tbody, tr)) { display: grid; grid-row: 1 / -1; grid-template: subgrid / subgrid; }
+  :global(.trial table tbody) { grid-column: 2 / -1; }
+  :global(.trial table :is(th, td)) { padding: 0.3rem 0.4rem 0.3rem 0; font-size: clamp(0.7rem, 3vw, 0.85rem); }
+
+  /* So it's the places that stay in view as it scrolls. */
+  tr th[scope="row"] { position: sticky; top: 0; z-index: 1; }
+  :global(.trial table thead th) { position: static; }
+}

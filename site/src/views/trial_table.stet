@@ -1,0 +1,85 @@
+// The trial's table, which sets her three places against now and each day of the forecast.
+import fields
+import extra/data_table
+import ../play
+import ../rules/calendar { date, day_of }
+import ../rules/coat { WhiteCount }
+import ../rules/hawk { verdict_for }
+import ../rules/trial { Range, Stretch, try_coat }
+import ../rules/weather { centimeters }
+import ./round { advice_for }
+
+data Heading { place: Text, time: Text }
+Heading is fields.Fields
+
+pub view TrialTable(white: WhiteCount) {
+  live rows = try_coat(play.autumn, white)
+  live lying = centimeters(play.autumn.snow_depth())
+  live dates = @rows[0].cells.map(cell => date(day_of(cell.rest)))
+  live columns =
+    (["Place", "Now"] + @dates).map(name => data_table.column(name, name, has_data: false))
+  live headings =
+    @rows.map(row => Heading { place: row.now.place.shelter.title, time: row.time.name })
+  live table = data_table.table(@headings, heading => heading.time, @columns)
+
+  <data_table.Table
+    table={@table}
+    label="How this coat would do in each place, now and on each forecast day"
+    cards={false}
+  >
+    // The package's own rows have no header cell, which a screen reader needs to name the place.
+    view row(stop, heading) {
+      <tr>
+        <th scope="row">{heading.record.place}" "<small>{heading.record.time}</small></th>
+        <td>
+          <Snow range={exactly(@lying)}/>
+          <Verdicts glare={exactly(@rows[stop].now.glare())}/>
+        </td>
+        for cell in @rows[stop].cells key cell.rest {
+          <td>
+            <Snow range={cell.snow}/>
+            <Strip stretches={cell.strip()}/>
+            <Verdicts glare={cell.glare()}/>
+            if cell.white < white { <p class="only">"only {cell.white} by then"</p> }
+          </td>
+        }
+      </tr>
+    }
+  </data_table.Table>
+  if not @dates.is_empty() {
+    <small class="key">"Each strip runs from the least snow to the most."</small>
+  }
+}
+
+fn exactly(number: Int) -> Range { Range { low: number, high: number } }
+
+fn span(range: Range) -> Text {
+  if range.low == range.high { "{range.low}" } else { "{range.low}–{range.high}" }
+}
+
+view Snow(range: Range) {
+  <p class="snow"><span>"{span(range)} cm"</span><span class="sr-only">" of snow"</span></p>
+}
+
+view Verdicts(glare: Range) {
+  live best = verdict_for(glare.low)
+  live worst = verdict_for(glare.high)
+
+  <p class="verdicts">
+    <strong class="outcome-{@best.name}">{advice_for(@best)}</strong>
+    if @worst != @best {
+      " to "<strong class="outcome-{@worst.name}">{advice_for(@worst)}</strong>
+    }
+  </p>
+  <p class="glare">"{span(glare)} {if span(glare) == "1" { "stands" } else { "stand" }} out"</p>
+}
+
+view Strip(stretches: List<Stretch>) {
+  live words = stretches.map(stretch => advice_for(stretch.verdict)).join(", ")
+
+  <div class="strip" role="img" aria-label="From least snow to most: {@words}">
+    for i, stretch in stretches key i {
+      <i class="outcome-{stretch.verdict.name}" style.flex-grow={stretch.millimeters}></i>
+    }
+  </div>
+}

@@ -16,6 +16,8 @@ pub type Button {
   holders: Set<Holder>,
   // The holders that went down during the hawk's view that's showing. They haven't counted yet.
   early: Set<Holder>,
+  // The presses that an aim has ended, but that haven't come up. Each may still bring its click.
+  ended: Set<Holder>,
   // Each press adds a patch's worth of ticks, and each tick of molting takes one off.
   ticks_owed: Int where it >= 0,
   // When the latest press went down or came up, unless its click has come.
@@ -27,7 +29,7 @@ pub type Button {
 pub fn Button.new() -> Button {
   claim not result.is_molting() and result.early.is_empty() and result.unclicked_at is none
 
-  Button { holders: Set(), early: Set(), ticks_owed: 0, unclicked_at: none }
+  Button { holders: Set(), early: Set(), ended: Set(), ticks_owed: 0, unclicked_at: none }
 }
 
 pub fn Button.is_molting(self) -> Bool { not @holders.is_empty() or @ticks_owed > 0 }
@@ -38,6 +40,9 @@ pub spec fn Button.promised(self, coat: Coat) -> Int {
 }
 
 pub spec fn Button.is_held_by(self, holder: Holder) -> Bool { @holders.has(holder) }
+
+// Whether a press has yet to come up, even if an aim has ended it.
+pub fn Button.is_down(self, holder: Holder) -> Bool { @holders.has(holder) or @ended.has(holder) }
 
 // How many presses began during the hawk's view that's showing, and are still down.
 pub spec fn Button.early_count(self) -> Int { @early.size }
@@ -106,9 +111,10 @@ pub fn Button.release(edit self, holder: Holder, now: Millis) {
   }
 
   // A screen reader may let a key's release through, and send a click in place of its press.
-  if @holders.has(holder) and @unclicked_at is not none { @unclicked_at = now }
+  if @is_down(holder) and @unclicked_at is not none { @unclicked_at = now }
   @holders.swap_remove(holder)
   @early.swap_remove(holder)
+  @ended.swap_remove(holder)
 }
 
 pub fn Button.release_keys(edit self) {
@@ -119,6 +125,17 @@ pub fn Button.release_keys(edit self) {
 
   @holders.retain(holder => holder is :pointer(_))
   @early.retain(holder => holder is :pointer(_))
+  @ended.retain(holder => holder is :pointer(_))
+}
+
+// Ends every press as if it had been let go, so the taps that are waiting stay.
+pub fn Button.end_presses(edit self) {
+  claim @holders.is_empty() and @ticks_owed == old @ticks_owed
+  claim every holder: Holder { @is_down(holder) == old @is_down(holder) }
+
+  for holder in @holders { @ended.add(holder) }
+  @holders.clear()
+  @early.clear()
 }
 
 // Lets one tick of the autumn go by.

@@ -3,7 +3,7 @@ import ./autumn { Autumn, Pass }
 import ./body { PatchNumber }
 import ./button { Button, Holder, Millis }
 import ./calendar { end_of }
-import ./coat { full_growth }
+import ./coat { WhiteCount, full_growth }
 import ./season { Seed }
 
 pub type Phase = ready | playing | paused | over
@@ -14,6 +14,8 @@ pub type Game {
   // The clock stands still while a hawk's view is on show.
   is_viewing: Bool,
   button: Button,
+  // The coat at which a hold stops by itself.
+  pub readonly aim: WhiteCount?,
 }
   // Only starting over brings back a brown patch, or another season.
   claim every method except [start_over] {
@@ -46,16 +48,19 @@ pub type Game {
   // The welcome is only for a new autumn, and the ending only for one that's over.
   claim if @phase == :ready { @autumn.tick == 0 }
   claim if @phase == :over { @autumn.is_over() and not @is_viewing }
+  // An aim is always ahead of her, and no press, pause or hawk's view changes it.
+  claim if @aim is some(white) { white > @autumn.coat.white_count() }
+  claim every method except [aim_for, clear_aim, step, finish, start_over] { @aim == old @aim }
 
 pub fn Game.new(seed: Seed) -> Game {
-  claim identical(result.autumn, Autumn(seed)) and result.phase == :ready
+  claim identical(result.autumn, Autumn(seed)) and result.phase == :ready and result.aim is none
 
-  Game { autumn: Autumn(seed), phase: :ready, is_viewing: false, button: Button() }
+  Game { autumn: Autumn(seed), phase: :ready, is_viewing: false, button: Button(), aim: none }
 }
 
 // Begins a new autumn with a new hare.
 pub fn Game.start_over(edit self, seed: Seed) {
-  claim identical(@autumn, Autumn(seed)) and @phase == :ready
+  claim identical(@autumn, Autumn(seed)) and @phase == :ready and @aim is none
 
   self = Game(seed)
 }
@@ -119,6 +124,20 @@ pub fn Game.release_keys(edit self) {
   @button.release_keys()
 }
 
+// A coat that's no whiter than hers can't be aimed for.
+pub fn Game.aim_for(edit self, white: WhiteCount) {
+  claim if white > @autumn.coat.white_count() { @aim == white } else { @aim == old @aim }
+  claim identical(self, Game { ..old self, aim: @aim })
+
+  if white > @autumn.coat.white_count() { @aim = white }
+}
+
+pub fn Game.clear_aim(edit self) {
+  claim identical(self, Game { ..old self, aim: none })
+
+  @aim = none
+}
+
 pub fn Game.resume(edit self) {
   claim @phase == if old @phase == :over { :over } else { :playing }
   claim @promised() == old @promised() and @is_viewing == old @is_viewing
@@ -148,10 +167,12 @@ pub fn Game.end_view(edit self) {
 pub fn Game.finish(edit self) {
   spec is_due = old @phase == :playing and not old @is_viewing and old @autumn.is_over()
   claim @phase == if is_due { :over } else { old @phase }
+  claim if is_due { @aim is none } else { @aim == old @aim }
 
   if not (@is_running() and @autumn.is_over()) { return }
   @phase = :over
   @button = Button()
+  @aim = none
 }
 
 // Lets one tick go by, unless the clock is stopped.
@@ -163,6 +184,16 @@ pub fn Game.step(edit self) {
   claim @promised() >= old @promised() and @phase == old @phase
   claim if not (any holder: Holder { old @is_held_by(holder) }) { @promised() == old @promised() }
 
+  // The tick that reaches her aim clears it and ends every press, and no other tick does either.
+  claim if (old @aim) == @autumn.coat.white_count() {
+    @aim is none and every holder: Holder { not @is_held_by(holder) }
+  } else {
+    @aim == old @aim and every holder: Holder { @is_held_by(holder) == old @is_held_by(holder) }
+  }
+
+  // Holding never takes her past her aim. Only taps that were already waiting can.
+  claim if old @aim is some(white) { @promised() <= max(white, old @promised()) }
+
   // Every hawk stops the clock to show its view.
   claim if runs {
     @is_viewing == (@autumn.passes.size > old @autumn.passes.size)
@@ -172,9 +203,13 @@ pub fn Game.step(edit self) {
   hawks = @autumn.passes.size
   @button.step(edit @autumn)
   @is_viewing = @autumn.passes.size > hawks
+  if @aim == @autumn.coat.white_count() {
+    @aim = none
+    @button.end_presses()
+  }
 }
 
-// However long a press is held, the click that comes with it adds nothing more.
+// However long a press is held, and even if an aim ends it, its own click adds nothing more.
 pub fn a_press_and_its_click_count_once(
   take game: Game,
   holder: Holder,
@@ -190,7 +225,7 @@ pub fn a_press_and_its_click_count_once(
   game.press(holder, down)
   for _ in 0..ticks_held {
     invariant if game.phase == :playing {
-      game.is_held_by(holder) and game.button.awaits_click(down)
+      game.button.is_down(holder) and game.button.awaits_click(down)
     }
 
     game.step()

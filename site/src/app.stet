@@ -26,6 +26,10 @@ claim never uses Game.step except [play.keep_time]
 claim never uses Game.start_over except [cards.Paused, Ending, play.follow_address]
 claim never uses Game.new except [Game.start_over, play.game]
 
+// Only the trial sets an aim or takes one back.
+claim never uses Game.aim_for except [Trial]
+claim never uses Game.clear_aim except [Trial]
+
 // No score is given for part of an autumn.
 claim before hills.record(autumn) { autumn.is_over() }
 claim never uses Scores.add except [hills.record]

@@ -1,6 +1,6 @@
 import random
 import test_tabs { BoundingBox, BrowserTab, css, open_tab, wait }
-import ./helpers { begun, holds, molt_for, text_of, white_count, window_sizes }
+import ./helpers { aim_for, begun, holds, molt_for, shows_hawk, text_of, white_count, window_sizes }
 
 with test_tabs
 
@@ -135,6 +135,7 @@ fn misfits(tab: BrowserTab, width: Int, height: Int) -> List<Text> {
     ),
     ("the meter", not meter.any(box => box.overlaps(button))),
     ("the meter's words", not tab.overflows_horizontally(css(".meter li"))),
+    ("the aim", not tab.overflows_horizontally(css(".molt p"))),
     ("the pause card", tab.bounding_boxes(css(".notice button")).all(box => holds(hill, box))),
   ]
 
@@ -148,7 +149,7 @@ test "the controls fit a window of any shape, from a small phone's up" {
   tab = open_tab("/?hill=999999")
   tab.set_frame_rate(4)
   tab.click("Begin the autumn")
-  tab.click("Pause")
+  aim_for(tab, 40)  // This pauses too.
   var found = List<Text>()
   for (width, height) in window_sizes() { found.append(misfits(tab, width, height)) }
   expect found == []
@@ -236,7 +237,7 @@ test "a touch that the browser cancels stops the molt" {
   expect white_count(tab) == 5
 }
 
-type Errand = pause_key | pause_button | help | leaving | menu | faster | sound | link
+type Errand = pause_key | pause_button | help | leaving | menu | faster | sound | link | trial | aim
 
 // Does something other than molting, and goes back to play.
 fn run_errand(tab: BrowserTab, errand: Errand) {
@@ -255,9 +256,22 @@ fn run_errand(tab: BrowserTab, errand: Errand) {
     :faster => tab.double_click("Faster")
     :sound => tab.click("Sound")
     :link => tab.click(css("#share"))
+    :trial => {
+      tab.press("t")
+      tab.press("end")
+      tab.click("Close")
+    }
+    :aim => aim_for(tab, white_count(tab) + 1)
   }
 
   if tab.is_disabled("Hold to molt") { tab.click("Resume") }
+}
+
+// A hawk's view would swallow a tap, or keep one waiting.
+fn see_off_hawk(tab: BrowserTab) {
+  if not shows_hawk(tab) { return }
+  tab.click("Go on")
+  wait(750ms)
 }
 
 // The claims cover a game's methods, but not a handler that puts back an earlier copy of the game.
@@ -268,8 +282,10 @@ test "no other control takes a white patch away, or adds one" {
   tab = begun()
   tab.resize(844, 390)  // A small window is quicker to paint.
   for taps, errand in errands {
+    see_off_hawk(tab)
     tab.press("space")
     wait(750ms)
+    see_off_hawk(tab)
     run_errand(tab, errand)
     wait(250ms)
     expect white_count(tab) == taps + 1

@@ -65,6 +65,12 @@ pub fn slider_reading(tab: BrowserTab) -> Text {
   ].join(" ")
 }
 
+pub fn aim_for(tab: BrowserTab, white: Int) {
+  tab.click("Try a coat")
+  tab.type(slider, "{white}")
+  tab.click("Aim for this coat")
+}
+
 pub fn window_sizes() -> List<(Int, Int)> {
   // These are phones and tablets, and then each side of the sizes at which the layout changes.
   var sizes: List<(Int, Int)> = [(320, 568), (568, 320), (667, 331), (1024, 768), (1024, 1366)]

@@ -4,6 +4,7 @@ import ./art/scene { Scenery }
 import ./hills
 import ./rules/autumn { Pass }
 import ./rules/button { Holder, Millis }
+import ./rules/coat { WhiteCount }
 import ./rules/game { Game }
 import ./sound
 
@@ -18,6 +19,7 @@ pub live autumn = @game.autumn
 pub live phase = @game.phase
 pub live pass_on_show = @game.pass_on_show()
 pub live is_molting = @game.is_molting()
+pub live aim = @game.aim
 
 pub var scenery = Scenery(@autumn.season)
 pub var is_hurrying = false
@@ -63,6 +65,9 @@ pub fn release_pointer(event: PointerEvent) {
 
 pub fn release_keys() { @game.release_keys() }
 pub fn click(is_bare: Bool, time_stamp: F64) { @game.click(is_bare, millis(time_stamp)) }
+
+pub fn aim_for(white: WhiteCount) { @game.aim_for(white) }
+pub fn clear_aim() { @game.clear_aim() }
 
 pub fn start_over() {
   @game.start_over(hills.seed)

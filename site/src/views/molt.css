@@ -12,14 +12,16 @@
 .molt :global(canvas) { grid-area: hare; width: 6.4rem; height: auto; }
 #try { grid-area: try; }
 .count { grid-area: count; color: var(--faint); }
+#aim { margin-left: 0.3rem; color: var(--gold); white-space: nowrap; }
 .count strong { color: var(--ink); font: 600 1.2rem var(--font-heading); }
 
-.meter { grid-area: meter; display: flex; gap: 5px; margin: 0; padding: 0; list-style: none; font-size: 0.78rem; }
+.meter { grid-area: meter; display: flex; gap: 5px; margin: 0; padding: 0; color: var(--faint); list-style: none; font-size: 0.78rem; }
 .meter li { flex-basis: 0; min-width: 0; margin: 0; text-align: center; }
 .meter li.turning { color: var(--gold); }
 .meter span { display: flex; gap: 1px; overflow: hidden; margin-bottom: 2px; border-radius: 5px; }
 .meter i { flex: 1; height: 0.95rem; background: var(--fur); transition: background 0.2s; }
 .meter i.white { background: var(--snow); }
+.meter i.aim { background: var(--gold); }
 
 #hold {
   grid-area: hold;

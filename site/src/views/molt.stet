@@ -1,7 +1,7 @@
 // The one control that changes the coat, and a picture and a meter of how far that has got.
 import ../play
 import ../rules/body { Part, patch_count, patches }
-import ../rules/coat { Coat }
+import ../rules/coat { Coat, WhiteCount }
 import ./portrait { Portrait }
 import ./trial
 
@@ -11,9 +11,11 @@ pub view MoltBar() {
   <section class="molt" class.idle={play.phase is :ready | :over} aria-label="Her coat">
     <Portrait coat={@coat} id="portrait" aria-hidden="true"/>
     <p class="count">
-      <strong id="white-count">"{@coat.white_count()} of {patch_count}"</strong>" patches white"
+      <strong id="white-count">"{@coat.white_count()} of {patch_count}"</strong>
+      <span class.sr-only={play.aim is not none}>" patches white"</span>
+      if play.aim is some(aim) { " "<span id="aim">"Aiming for {aim}"</span> }
     </p>
-    <Meter coat={@coat}/>
+    <Meter coat={@coat} aim={play.aim}/>
     <button
       id="try"
       class="small"
@@ -28,13 +30,15 @@ pub view MoltBar() {
   </section>
 }
 
-view Meter(coat: Coat) {
+view Meter(coat: Coat, aim: WhiteCount?) {
   <ol class="meter" aria-hidden="true">
     for part in Part.all {
       <li style.flex-grow={part.size()} class.turning={coat.turning_part() == part}>
         <span>
           for i, patch in patches key i {
-            if patch.part == part { <i class.white={coat.is_white(i)}></i> }
+            if patch.part == part {
+              <i class.white={coat.is_white(i)} class.aim={aim == i + 1}></i>
+            }
           }
         </span>
         {part.name}

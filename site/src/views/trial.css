@@ -11,7 +11,7 @@
   padding: clamp(0.5rem, 2.8vmin, 1.5rem);
 }
 
-:global(dialog.trial > *) { margin: 0; }
+:global(dialog.trial > *) { margin: 0; padding: 0; }
 
 header {
   display: grid;
@@ -26,8 +26,13 @@ header p { grid-area: count; color: var(--faint); }
 header strong { color: var(--ink); font: 600 1.2rem var(--font-heading); }
 input { grid-area: slider; width: 100%; height: 2rem; margin: 0; }
 
-footer { display: flex; flex-wrap: wrap; justify-content: end; gap: 0.5rem; padding: 0; }
+/* The buttons keep to the left, since toasts appear on the right. */
+footer { display: flex; flex-wrap: wrap; justify-content: start; gap: 0.5rem; }
 
 @media (max-width: 36rem) and (orientation: portrait) {
   header { grid-template: "hare title" auto "hare count" auto "slider slider" auto / auto minmax(0, 1fr); }
+}
+
+@media (max-width: 25rem) {
+  footer button { padding-inline: 0.5rem; font-size: 0.82rem; }
 }

@@ -27,7 +27,18 @@ task close_when_hillside_changes {
 
 pub view Trial() {
   live count = play.autumn.coat.white_count()
-  var white: WhiteCount = @count
+  var white: WhiteCount = play.aim else @count
+
+  fn aim() {
+    play.aim_for(@white)
+    close()
+  }
+
+  // The button goes with the aim, so the focus needs somewhere else to be.
+  fn clear_aim() {
+    play.clear_aim()
+    Window.focus("trial-slider")
+  }
 
   <Modal class="trial" aria-labelledby="trial-title" on.close={close()}>
     <header>
@@ -53,6 +64,12 @@ pub view Trial() {
     <TrialTable white={@white}/>
     <footer>
       <button on.click={close()}>"Close"</button>
+      if play.aim is not none {
+        <button on.click={clear_aim()}>"Clear the aim"</button>
+      }
+      if @white > @count {
+        <button class="primary" on.click={aim()}>"Aim for this coat"</button>
+      }
     </footer>
   </Modal>
 }

@@ -11,7 +11,7 @@ test "the trial opens from the welcome, and closes as the help does" {
   tab = open_tab("/")
   tab.set_frame_rate(4)
   tab.click("Try a coat")
-  expect slider_reading(tab) == "0 0 40"
+  expect slider_reading(tab) == "0 0 40" and text_of(tab, ".trial button") == "Close"
   tab.click("Close")
   expect not shows_trial(tab)
   tab.press("t")

@@ -148,6 +148,9 @@ fn misfits(tab: BrowserTab, width: Int, height: Int) -> List<Text> {
 test "the trial fits every window that the page does, without scrolling sideways" {
   set_time_limit(120s)
   tab = tried_from_welcome(40)
+  tab.click("Aim for this coat")
+  tab.click("Try a coat")
+  expect tab.count(css(".trial button")) == 3
   var found = List<Text>()
 
   // The table turns on its side between the last two.

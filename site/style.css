@@ -24,8 +24,8 @@ body { background: var(--night); color: var(--ink); }
 h1, h2, h3, p { margin: 0; }
 h1, h2, h3 { font-family: var(--font-heading); font-weight: 600; letter-spacing: 0; }
 small { color: var(--faint); }
-button:not(.primary, .ghost, .plain) { background: var(--rule); }
-button:not(.primary, .ghost, .plain):hover { background: #44516a; }
+button:not(.primary, .ghost, .plain, .link) { background: var(--rule); }
+button:not(.primary, .ghost, .plain, .link):hover { background: #44516a; }
 
 /* The game fills the window, with the hill as large as its shape allows. */
 .game {
@@ -75,6 +75,12 @@ button:not(.primary, .ghost, .plain):hover { background: #44516a; }
 .notice.on-right { right: 1rem; left: auto; }
 .notice h2 { font-size: 1.5rem; line-height: 1.15; }
 .notice.paused { grid-auto-flow: column; align-items: center; gap: 1.25rem; padding: 0.7rem 1rem; }
+
+/* On a small hillside, the welcome closes up to keep its buttons in view. */
+@container game (max-width: 56rem) {
+  .notice { top: 0.5rem; gap: 0.5rem; max-height: calc(100% - 1rem); padding: 0.7rem 0.8rem; }
+  .notice h2 { font-size: 1.2rem; }
+}
 
 .outcome-unseen { --tone: var(--safe); }
 .outcome-second_look { --tone: var(--wary); }

@@ -25,6 +25,11 @@ pub view Help(on.close) {
         "Each one hides different fur. The high one shows what whitens first, so a half-white coat "
         "can suit a half-white hill."
       </dd>
+      <dt>"Try a coat"</dt>
+      <dd>
+        "Press “Try a coat”, or T, to set a whiter coat against the forecast before she grows it. "
+        "Aim for that coat, and a hold stops by itself when she gets there."
+      </dd>
       <dt>"Fool the hawks"</dt>
       <dd>
         "A hawk compares each exposed patch with the nearest part of a ring of ground around her. "

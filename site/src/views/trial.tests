@@ -1,6 +1,7 @@
 import test_tabs { BrowserTab, becomes_true, css, open_tab, wait }
 import ../helpers {
-  begun, playing_at, shade_at, shows_hawk, slider, slider_reading, tap_times, text_of, white_count,
+  begun, holds, playing_at, shade_at, shows_hawk, slider, slider_reading, tap_times, text_of,
+  white_count,
 }
 
 with test_tabs
@@ -27,6 +28,21 @@ test "the trial opens from the welcome, and closes as the help does" {
   wait(3s)
   expect not shows_trial(tab) and tab.is_visible("Begin the autumn")
   expect text_of(tab, "#date") == "1 November, morning"
+}
+
+test "the welcome and the help both mention the trial" {
+  tab = open_tab("/")
+  tab.resize(568, 320)
+  expect holds(tab.bounding_box(css(".notice")), tab.bounding_box("Begin the autumn"))
+  tab.click("Try a coat first")
+  expect shows_trial(tab)
+  tab.click("Close")
+  tab.click("How to play")
+  expect tab.has_text(css("dialog"), "“Try a coat”, or T")
+
+  // It doesn't open on top of the help.
+  tab.press("t")
+  expect not shows_trial(tab)
 }
 
 test "the keys, the mouse and a finger move the slider, and only the trial's picture changes" {

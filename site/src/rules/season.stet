@@ -21,6 +21,7 @@ pub type Season {
   pub readonly hawk_rests: List<Rest>,
   forecaster: Forecaster,
 }
+  claim @weather.is_gradual()
   claim @hawk_rests.size == 16
   claim every later in 0..16 {
     every earlier in 0..later { @hawk_rests[earlier] < @hawk_rests[later] }

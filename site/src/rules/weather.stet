@@ -15,6 +15,11 @@ const fastest_thaw = 40
 pub type Weather { depths: List<Depth> }
   claim @depths.size == rest_count + 1
 
+// From the end of one rest to the end of the next, at most 5 cm falls and at most 4 melts.
+pub spec fn Weather.is_gradual(self) -> Bool {
+  every rest in 0..rest_count { -40 <= @depths[rest + 1] - @depths[rest] <= 50 }
+}
+
 // The depth that the snow heads for on each day before winter. False snows and thaws take turns,
 // and both tend to be deeper as the autumn goes on.
 fn roll_targets(edit rng: Rng) -> List<Int> {
@@ -32,6 +37,8 @@ fn roll_targets(edit rng: Rng) -> List<Int> {
 }
 
 pub fn Weather.roll(edit rng: Rng) -> Weather {
+  claim result.is_gradual()
+
   targets = roll_targets(edit rng)
   var depths: List<Depth> = [0]
   for rest in 0..rest_count {

@@ -21,7 +21,9 @@ pub view Welcome() {
       "Snow will come and go for {day_count} days, and hawks look for fur that doesn't match the ground. "
       "Hold the button to whiten her, a patch at a time, but choose your moment. "
       <strong>"No patch can turn brown again."</strong>
-      " "<button class="link" on.click={trial.open()}>"Try a coat first"</button>", or press T at any time."
+      " "
+      <button class="link" on.click={trial.open()}>"Try a coat first"</button>
+      ", or press T at any time."
     </p>
     if hills.is_link_broken {
       <p class="warning">"That link names no hillside, so here's the first."</p>

@@ -153,6 +153,8 @@ pub proof fn is_honest(
   claim cell.glare().low <= pass.sight.glare() <= cell.glare().high
 
   spec tried = autumn.season.sight_at(end_of(cell.rest), Coat.with_white(cell.white))
+
+  // The two sights differ only in part-grown fur, which a hawk doesn't see.
   prove tried.place == pass.sight.place and tried.ground == pass.sight.ground
   prove every patch: PatchNumber { tried.stands_out(patch) == pass.sight.stands_out(patch) }
   same_patches_give_the_same_glare(tried, pass.sight)

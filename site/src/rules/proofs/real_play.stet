@@ -85,6 +85,8 @@ proof fn only_whole_patches_show(autumn: Autumn, hawk: Int) {
 
   spec tick = end_of(autumn.season.hawk_rests[hawk])
   spec planned = autumn.season.sight_at(tick, Coat.with_white(sight.coat.white_count()))
+
+  // The two sights differ only in part-grown fur, which a hawk doesn't see.
   prove planned.place == sight.place and planned.ground == sight.ground
   prove every patch: PatchNumber { planned.stands_out(patch) == sight.stands_out(patch) }
   same_patches_give_the_same_glare(planned, sight)

@@ -86,8 +86,9 @@ call its methods.
    press that outlasts a view does count.
 7. **However you press, she never whitens faster than with the button held down.**
    *Proved:* until she's all white or the autumn ends, each tick grows the same amount of fur while
-   the button is down or a tap is waiting, and none otherwise. *Only tested:* how fast the ticks
-   come, which makes a patch take 0.4 seconds, or less when the days are hurrying.
+   the button is down or a tap is waiting, and none otherwise. A press that an aim has ended counts
+   as let go. *Only tested:* how fast the ticks come, which makes a patch take 0.4 seconds, or less
+   when the days are hurrying.
 8. **Every hawk is recorded and shown as it judged her.**
    *Proved:* each hawk that has come is on record, once and in order, and its record never changes.
    Each one stops the clock, and the pass that's put on show is that hawk's. The entry that's made
@@ -104,19 +105,32 @@ call its methods.
    that this is the score that's added, and that the browser remembers it.
 10. **The trial is honest.** A hawk that meets a cell's coat at that place and time finds a count
     within the cell's range.
+    *Proved:* just that, for every season and however play goes on. A cell's snow is the forecast's,
+    widened as below, and holds the depth that really comes. Both ends of its range of counts are met
+    at some depth that rounds into that snow. Its coat is the trial's, or else the whitest that there's
+    time to grow. "Now" is given the trial coat and the snow that's lying.
+    *Only tested:* the strips, against a slow model, and the words and figures that the table draws.
 11. **The trial gives nothing away.** It knows no more of the coming snow than the forecast says, and
     nothing of when hawks come.
+    *Proved:* two autumns with the same hillside, time, coat, lying snow and forecast get the same
+    cells, whatever snow and hawks are to come. No claim stops the view from drawing something more.
 12. **Trying or aiming never changes her coat or the weather, and an aim only ends a hold.** Each tap
     is still worth one patch.
+    *Proved:* setting or clearing an aim changes nothing else in the game, and rule 6 holds with an aim
+    as without. An aim is always whiter than she is. The tick that reaches it clears it and ends every
+    press, and no other tick does either. Time spent holding never takes her past it, though taps can.
+    No press, pause or hawk's view changes it, and starting over or the ending clears it.
+    *Checked by the compiler:* only the trial sets an aim or takes one back, and it can't press, let a
+    tick go by or start over. *Only tested:* that the aim is the slider's coat, and what the meter says.
 
 ### Where the proofs stop
 
 - No claim says what a view draws, so the pictures, the diary's stories and the chart are only tested.
   Tests check that the snow is drawn on the spots that hawks take for snow, and that each shelter's
   outline covers the middles of just the patches that it hides. Page tests play whole autumns,
-  interrupt presses, read back figures and pixels, and check that the controls fit windows from
-  320 by 568 up, either way round. test/no_sound.mjs checks that notes start only when the sound is
-  on, and that play goes on without audio. No test listens to them.
+  interrupt presses, read back figures and pixels, and check that the controls and the trial fit
+  windows from 320 by 568 up, either way round. test/no_sound.mjs checks that notes start only when
+  the sound is on, and that play goes on without audio. No test listens to them.
 - The claims about a game cover its methods. Only play.stet can change the page's game, and it can't
   make a second one. But no claim would stop it from keeping a copy and putting that back later.
   A page test counts her patches after pauses, the help and the other interruptions.
@@ -140,6 +154,9 @@ lying, and a forecast day's cell gives:
 - A strip from the least snow to the most, colored by the verdict at each millimeter.
 - "only 23 by then", if she couldn't grow the trial coat in time even by holding from now. The cell
   then judges the whitest coat that she could have. Part-grown fur counts toward that.
+
+An upright phone draws the table with the places across and the days down. A screen reader gets the
+same rows and columns either way, and each strip in words.
 
 An aim can be any coat that's whiter than hers, and never starts a molt. When she reaches it, it's
 cleared, and every press that's down ends as if let go. Waiting taps are still grown, even past the
@@ -193,12 +210,14 @@ So spots 2 to 6 count for patch 4. The ring joins up, so for patch 1 they're 24,
 
 | In site/src | |
 |-|-|
-| rules/ | The game, coat, button, weather, hillside, hawks and diary, as plain values and functions |
+| rules/ | The game, coat, button, weather, hillside, hawks, diary and trial, as plain values and functions |
 | rules/molts.stet, rules/proofs/ | Words and proofs for the claims about the safest molt. The page runs none of it |
 | art/ | Drawing on the canvas |
 | views/ | The parts of the page, each with its styles and its page tests |
 | play.stet, hills.stet, sound.stet | The clock, the address and the scores, and the sounds |
 
-The page uses Stet's look, icons, dialog, toasts and tooltips. It leaves widgets/shortcuts, which
-hears presses but not releases, and the main key here is held. It leaves extra/data_table, since the
-forecast and the round are a few fixed pictures with captions, with nothing to sort or filter.
+The page uses Stet's look, icons, dialog, toasts and tooltips, and extra/data_table for the trial. It
+draws that table's rows itself, to give each a header, and turns the table on its side on a phone,
+since the package's cards showed only one place at a time. The forecast and the round aren't tables,
+but a few fixed pictures with captions. It leaves widgets/shortcuts, which hears presses but not
+releases, and the main key here is held.

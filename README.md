@@ -12,11 +12,21 @@ spreads white fur from her ears and feet toward her back, and no patch can turn 
 
 It's written in Stet, whose pages are experimental. It has been tried only in Chromium.
 
+## A question for the owner
+
+**Should a tap be taken back once its patch has turned white?** The ticket gives every tap two seconds,
+but the brief says that the number of white patches never falls, and the brief is kept. So a tap can be
+taken back only while its patch is still waiting. That's 0.4 seconds for a tap by itself, and less with
+Faster or on part-grown fur. Only a tap that waits behind others gets the whole two seconds. To give
+them to every tap, either a patch would have to turn brown again, or taps would have to wait to grow.
+
 ## How to play
 
 - Hold **Hold to molt**, or Space. A tap turns one patch, and quick taps wait their turn. All 40
   take a little over two days. P pauses, and F makes the days go faster. An autumn takes about
   three minutes.
+- The meter marks the patches that are waiting in blue. **Take back**, or Backspace, takes back your
+  latest tap within two seconds, unless its patch has turned.
 - The **forecast** gives a range of snow for each of the next four days. Snow settles from the
   summit down, and the dots on each little hill are her resting places.
 - **Her daily round** says which fur each shelter shows, and what a hawk would make of her there
@@ -76,8 +86,8 @@ call its methods.
    fewer second looks. That rests on a check as each season is dealt, since seasons are drawn from the
    seed until one passes. *Only tested:* that the drawing ends, which slow/every_seed.stet tries for
    all 999,999 seeds, and, on the first hillside, that presses on the page can do as well.
-6. **Each tap is worth one patch,** unless play is stopped first or she's already all white. A press
-   that lasts longer than a patch takes is a hold, and may be worth more.
+6. **Each tap is worth one patch,** unless it's taken back, play is stopped first or she's already all
+   white. A press that lasts longer than a patch takes is a hold, and may be worth more.
    *Proved:* while the clock runs, a press adds one to the white patches that she'll end with,
    whatever is waiting already. So does a bare click, but a press and its own click add just one
    between them. Neither letting go nor time going by takes one away. A press during a hawk's view
@@ -122,6 +132,8 @@ call its methods.
     No press, pause or hawk's view changes it, and starting over or the ending clears it.
     *Checked by the compiler:* only the trial sets an aim or takes one back, and it can't press, let a
     tick go by or start over. *Only tested:* that the aim is the slider's coat, and what the meter says.
+13. **Taking back removes one tap at most, and every other tap is still worth one patch.**
+14. **Taking back never pauses play, or changes the weather or a hawk's record.**
 
 ### Where the proofs stop
 
@@ -156,12 +168,39 @@ lying, and a forecast day's cell gives:
   then judges the whitest coat that she could have. Part-grown fur counts toward that.
 
 An upright phone draws the table with the places across and the days down. A screen reader gets the
-same rows and columns either way, and each strip in words.
+same rows and columns either way, and each strip in words. Whenever more of the table lies below, its
+foot fades and says "More below".
 
 An aim can be any coat that's whiter than hers, and never starts a molt. When she reaches it, it's
 cleared, and every press that's down ends as if let go. Waiting taps are still grown, even past the
 aim, and a fresh press carries on. A new aim replaces the old, and a pause keeps it. The trial can
 clear it, and so does starting over or changing hillside.
+
+## Taking back a tap
+
+The meter marks the patches that would still turn if every press were let go now. Backspace or "Take
+back" takes back the latest tap that counted, including a screen reader's click, so she ends with one
+patch fewer. Its patch must still be waiting, and it must have gone down at most two seconds ago. Those
+are real seconds, at either speed and during a hawk's view. Doing it again takes back the tap before,
+on the same terms, but a key's auto-repeat doesn't count. Part-grown fur stays, and so does an aim.
+
+A hold can't be taken back, nor can the taps before it, and nothing can while a press is down. Pausing,
+starting over, changing hillside or the ending forgets the taps. When there's nothing to take back, the
+button is dimmed, and neither it nor the key does anything.
+
+The ticket left these open:
+
+- A press becomes a hold once it has been down for longer than a patch takes. Time in a hawk's view
+  doesn't count toward that, since no fur grows. A tap that goes down after a hold does isn't before
+  it, so it can be taken back once both are up.
+- A press that an aim has ended is still down until it really comes up, and can still become a hold.
+- A press that begins in a hawk's view and outlasts it has its two seconds from when it went down. One
+  that's let go during the view never counted, so it's passed over.
+- A tap too many for a whole coat is taken back like any other, and the rest still turn her all white.
+  So from 38, three taps and one taking back leave her with 40.
+- The marks and the taps last through the view of the hawk that caught her, as an aim does.
+- A patch that's both waiting and the aim shows both colors. A screen reader gets the number that are
+  waiting after her count.
 
 ## What the brief left open
 

@@ -13,6 +13,7 @@
   --faint: #a7b1c1;
   --gold: #e9b872;
   --snow: #f6f8fb;
+  --frost: #58aef5;
   --fur: #93683c;
   --safe: #93d0a6;
   --wary: #f0c75e;

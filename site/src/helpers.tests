@@ -15,6 +15,8 @@ pub fn white_count(tab: BrowserTab) -> Int {
   text_of(tab, "#white-count").cut(' ').0.to_int() else panic("the count isn't a number")
 }
 
+pub fn waiting_count(tab: BrowserTab) -> Int { tab.count(css(".meter .waiting")) }
+
 // She gets a white patch for every 0.4 seconds.
 pub fn molt_for(tab: BrowserTab, time: Duration) {
   tab.key_down("space")

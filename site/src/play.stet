@@ -19,6 +19,7 @@ pub live autumn = @game.autumn
 pub live phase = @game.phase
 pub live pass_on_show = @game.pass_on_show()
 pub live is_molting = @game.is_molting()
+pub live waiting = @game.waiting()
 pub live aim = @game.aim
 
 pub var scenery = Scenery(@autumn.season)

@@ -1,7 +1,7 @@
 // The one button, which turns presses into ticks of molting.
 import ./autumn { Autumn }
 import ./body { patch_count }
-import ./coat { Coat, full_growth, ticks_per_patch }
+import ./coat { Coat, WhiteCount, full_growth, ticks_per_patch }
 
 // What's holding the button down. She molts until they've all let go.
 pub type Holder = pointer(Int) | key(Text)
@@ -37,6 +37,13 @@ pub fn Button.is_molting(self) -> Bool { not @holders.is_empty() or @ticks_owed 
 // How many white patches a coat will end with, if the button is let go and play goes on.
 pub spec fn Button.promised(self, coat: Coat) -> Int {
   min((coat.growth + @ticks_owed) / ticks_per_patch, patch_count)
+}
+
+// How many of those have yet to turn.
+pub fn Button.waiting(self, coat: Coat) -> WhiteCount {
+  claim result == @promised(coat) - coat.white_count()
+
+  min(coat.growth + @ticks_owed, full_growth) / ticks_per_patch - coat.white_count()
 }
 
 pub spec fn Button.is_held_by(self, holder: Holder) -> Bool { @holders.has(holder) }

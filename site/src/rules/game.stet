@@ -81,6 +81,14 @@ fn Game.is_running(self) -> Bool { @phase == :playing and not @is_viewing }
 // How many white patches she'll end with, if the button is let go and play goes on.
 spec fn Game.promised(self) -> Int { @button.promised(@autumn.coat) }
 
+// How many of those have yet to turn.
+pub fn Game.waiting(self) -> WhiteCount {
+  claim result == @promised() - @autumn.coat.white_count()
+  claim if @phase != :playing { result == 0 }
+
+  @button.waiting(@autumn.coat)
+}
+
 spec fn Game.is_held_by(self, holder: Holder) -> Bool { @button.is_held_by(holder) }
 
 pub fn Game.press(edit self, holder: Holder, now: Millis) {

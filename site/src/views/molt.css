@@ -21,7 +21,9 @@
 .meter span { display: flex; gap: 1px; overflow: hidden; margin-bottom: 2px; border-radius: 5px; }
 .meter i { flex: 1; height: 0.95rem; background: var(--fur); transition: background 0.2s; }
 .meter i.white { background: var(--snow); }
+.meter i.waiting { background: var(--frost); }
 .meter i.aim { background: var(--gold); }
+.meter i.waiting.aim { background: linear-gradient(var(--gold) 50%, var(--frost) 50%) var(--gold); }
 
 #hold {
   grid-area: hold;

@@ -13,9 +13,12 @@ pub view MoltBar() {
     <p class="count">
       <strong id="white-count">"{@coat.white_count()} of {patch_count}"</strong>
       <span class.sr-only={play.aim is not none}>" patches white"</span>
+      if play.waiting > 0 {
+        <span id="waiting" class="sr-only">", and {play.waiting} waiting"</span>
+      }
       if play.aim is some(aim) { " "<span id="aim">"Aiming for {aim}"</span> }
     </p>
-    <Meter coat={@coat} aim={play.aim}/>
+    <Meter coat={@coat} waiting={play.waiting} aim={play.aim}/>
     <button
       id="try"
       class="small"
@@ -30,14 +33,20 @@ pub view MoltBar() {
   </section>
 }
 
-view Meter(coat: Coat, aim: WhiteCount?) {
+view Meter(coat: Coat, waiting: WhiteCount, aim: WhiteCount?) {
+  live white = coat.white_count()
+
   <ol class="meter" aria-hidden="true">
     for part in Part.all {
       <li style.flex-grow={part.size()} class.turning={coat.turning_part() == part}>
         <span>
           for i, patch in patches key i {
             if patch.part == part {
-              <i class.white={coat.is_white(i)} class.aim={aim == i + 1}></i>
+              <i
+                class.white={coat.is_white(i)}
+                class.waiting={@white <= i < @white + waiting}
+                class.aim={aim == i + 1}
+              ></i>
             }
           }
         </span>

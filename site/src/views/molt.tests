@@ -2,7 +2,7 @@ import random
 import test_tabs { BrowserTab, becomes_true, css, open_tab, wait }
 import ../helpers {
   Means, aim_for, begun, playing_at, says_whitening, shows_hawk, slider, slider_reading, tap,
-  tap_times, text_of, white_count,
+  tap_times, text_of, waiting_count, white_count,
 }
 
 with test_tabs
@@ -25,6 +25,25 @@ test "quick taps wait their turn, and the button says that she's whitening until
   expect white_count(tab) == 2 and says_whitening(tab)
   wait(2s)
   expect white_count(tab) == 5 and not says_whitening(tab)
+}
+
+test "the meter marks the patches that are waiting, until they turn" {
+  tab = playing_at(0s)
+  tap_times(tab, 5, 100ms)
+  wait(100ms)
+  expect white_count(tab) == 1 and waiting_count(tab) == 4
+  expect tab.count(css(".white + .waiting + .waiting + .waiting + .waiting")) == 1
+  expect text_of(tab, "#waiting") == ", and 4 waiting"
+  wait(2s)
+  expect white_count(tab) == 5 and tab.count(css(".waiting, #waiting")) == 0
+}
+
+test "a patch can be marked both as waiting and as the aim" {
+  tab = begun_aiming_for(3)
+  tap_times(tab, 2, 0s)
+  expect waiting_count(tab) == 2 and tab.count(css(".waiting + .aim:not(.waiting)")) == 1
+  tap(tab, :space)
+  expect waiting_count(tab) == 3 and tab.count(css(".waiting.aim")) == 1
 }
 
 test "waiting taps are grown sooner when the days are hurrying" {

@@ -2,6 +2,7 @@
 import ./autumn { Autumn }
 import ./body { patch_count }
 import ./coat { Coat, WhiteCount, full_growth, ticks_per_patch }
+import ./taps { Taps }
 
 // What's holding the button down. She molts until they've all let go.
 pub type Holder = pointer(Int) | key(Text)
@@ -12,24 +13,28 @@ pub type Millis = Int where it >= 0
 // A click belongs to a press if it comes within this long of the press going down or coming up.
 const longest_click_lag = 100
 
+// A tap can be taken back for this long after it goes down.
+const time_to_take_back = 2000
+
 pub type Button {
   holders: Set<Holder>,
-  // The holders that went down during the hawk's view that's showing. They haven't counted yet.
-  early: Set<Holder>,
+  // The holders that went down during the hawk's view that's showing, and when. None has counted yet.
+  early: Map<Holder, Millis>,
   // The presses that an aim has ended, but that haven't come up. Each may still bring its click.
   ended: Set<Holder>,
   // Each press adds a patch's worth of ticks, and each tick of molting takes one off.
   ticks_owed: Int where it >= 0,
   // When the latest press went down or came up, unless its click has come.
   unclicked_at: Millis?,
+  pub readonly taps: Taps,
 }
   // A press that's let go during a hawk's view is never counted.
-  claim every holder in @early { @holders.has(holder) }
+  claim every holder, _ in @early { @holders.has(holder) }
 
 pub fn Button.new() -> Button {
   claim not result.is_molting() and result.early.is_empty() and result.unclicked_at is none
 
-  Button { holders: Set(), early: Set(), ended: Set(), ticks_owed: 0, unclicked_at: none }
+  Button { holders: Set(), early: Map(), ended: Set(), ticks_owed: 0, unclicked_at: none, taps: Taps() }
 }
 
 pub fn Button.is_molting(self) -> Bool { not @holders.is_empty() or @ticks_owed > 0 }
@@ -60,11 +65,12 @@ pub spec fn Button.awaits_click(self, now: Millis) -> Bool {
 }
 
 // Each tap is worth one more patch, whatever is already waiting and however much fur has grown.
-fn Button.tap(edit self) {
+fn Button.tap(edit self, holder: Holder?, down_at: Millis) {
   claim every coat: Coat { @promised(coat) == min(old @promised(coat) + 1, patch_count) }
   claim identical(@holders, old @holders)
 
   @ticks_owed += ticks_per_patch
+  @taps.add(holder, down_at)
 }
 
 pub fn Button.press(edit self, holder: Holder, now: Millis) {
@@ -72,7 +78,7 @@ pub fn Button.press(edit self, holder: Holder, now: Millis) {
   claim @holders.has(holder) and @unclicked_at == now
 
   @holders.add(holder)
-  @tap()
+  @tap(holder, now)
   @unclicked_at = now
 }
 
@@ -87,7 +93,7 @@ pub fn Button.click(edit self, is_bare: Bool, now: Millis) {
   claim @unclicked_at is none and identical(@holders, old @holders)
 
   has_press = @unclicked_at.take() is some(then) and now - then <= longest_click_lag
-  if is_bare and not has_press { @tap() }
+  if is_bare and not has_press { @tap(none, now) }
 }
 
 // This press counts only if it's still down when the view closes.
@@ -96,7 +102,7 @@ pub fn Button.press_during_view(edit self, holder: Holder, now: Millis) {
   claim @holders.has(holder) and @early.has(holder) and @unclicked_at == now
 
   @holders.add(holder)
-  @early.add(holder)
+  @early[holder] = now
   @unclicked_at = now
 }
 
@@ -108,6 +114,7 @@ pub fn Button.end_view(edit self) {
   claim @early.is_empty() and identical(@holders, old @holders)
 
   @ticks_owed += @early.size * ticks_per_patch
+  for holder, down_at in @early { @taps.add(holder, down_at) }
   @early.clear()
 }
 
@@ -120,8 +127,9 @@ pub fn Button.release(edit self, holder: Holder, now: Millis) {
   // A screen reader may let a key's release through, and send a click in place of its press.
   if @is_down(holder) and @unclicked_at is not none { @unclicked_at = now }
   @holders.swap_remove(holder)
-  @early.swap_remove(holder)
+  @early.retain((other, _) => other != holder)
   @ended.swap_remove(holder)
+  @taps.release(other => other == holder)
 }
 
 pub fn Button.release_keys(edit self) {
@@ -131,8 +139,9 @@ pub fn Button.release_keys(edit self) {
   }
 
   @holders.retain(holder => holder is :pointer(_))
-  @early.retain(holder => holder is :pointer(_))
+  @early.retain((holder, _) => holder is :pointer(_))
   @ended.retain(holder => holder is :pointer(_))
+  @taps.release(holder => holder is :key(_))
 }
 
 // Ends every press as if it had been let go, so the taps that are waiting stay.
@@ -143,6 +152,22 @@ pub fn Button.end_presses(edit self) {
   for holder in @holders { @ended.add(holder) }
   @holders.clear()
   @early.clear()
+}
+
+// Taps are grown in order, so if any patch is waiting, the latest tap's is. Once that has turned
+// it's too late, since no patch can turn brown again.
+pub fn Button.can_take_back(self, coat: Coat, now: Millis) -> Bool {
+  latest = @taps.all.last() else return false
+  is_up = @holders.is_empty() and @ended.is_empty()
+  is_up and now - latest.down_at <= time_to_take_back and @waiting(coat) > 0
+}
+
+pub fn Button.take_back(edit self, coat: Coat, now: Millis) {
+  if not @can_take_back(coat, now) { return }
+  @taps.drop_latest()
+
+  // If the tap's patch has been started, only the rest of it is still owed.
+  @ticks_owed -= min(@ticks_owed, ticks_per_patch)
 }
 
 // Lets one tick of the autumn go by.
@@ -167,4 +192,5 @@ pub fn Button.step(edit self, edit autumn: Autumn) {
 
   autumn.step(@is_molting())
   @ticks_owed = max(@ticks_owed - 1, 0)
+  @taps.step()
 }

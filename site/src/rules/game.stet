@@ -132,6 +132,10 @@ pub fn Game.release_keys(edit self) {
   @button.release_keys()
 }
 
+pub fn Game.can_take_back(self, now: Millis) -> Bool { @button.can_take_back(@autumn.coat, now) }
+
+pub fn Game.take_back(edit self, now: Millis) { @button.take_back(@autumn.coat, now) }
+
 // A coat that's no whiter than hers can't be aimed for.
 pub fn Game.aim_for(edit self, white: WhiteCount) {
   claim if white > @autumn.coat.white_count() { @aim == white } else { @aim == old @aim }

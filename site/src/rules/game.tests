@@ -71,3 +71,87 @@ test "an aim that she never reached is gone at the ending" {
 
   expect game.aim is none and game.autumn.coat.growth == 0
 }
+
+fn begun() -> Game {
+  var game = Game(1)
+  game.resume()
+  game
+}
+
+fn tap(edit game: Game, now: Millis) {
+  game.press(space, now)
+  game.release(space, now)
+}
+
+test "a tap can be taken back for just two seconds from when it went down" {
+  (now, white) = each((3000, 0), (3001, 1))
+  var game = begun()
+  game.press(space, 1000)
+  game.release(space, 1300)
+  game.take_back(now)
+  expect white_after(edit game, 40) == white
+}
+
+test "a tap whose patch has turned can't be taken back, even with some of its fur still to grow" {
+  var game = begun()
+  tap(edit game, 0)
+  grown = each(0..8)
+  expect white_after(edit game, grown) == 0
+  game.take_back(350)
+  expect game.autumn.coat.growth == grown and not game.is_molting()
+
+  tap(edit game, 400)
+  expect white_after(edit game, 7 - grown) == 0 and game.can_take_back(800)
+  expect white_after(edit game, 1) == 1 and not game.can_take_back(800)
+  game.take_back(800)
+  expect white_after(edit game, 40) == 1 and game.autumn.coat.growth == 8 + grown
+}
+
+test "a press that outlasts a patch can't be taken back, nor can the taps before it" {
+  (ticks_down, white) = each((8, 2), (9, 5))
+  var game = begun()
+  for _ in 0..4 { tap(edit game, 0) }
+  game.press(finger, 0)
+  expect white_after(edit game, ticks_down) == 1
+  tap(edit game, 450)
+  expect not game.can_take_back(450)
+  game.release(finger, 450)
+  for _ in 0..4 { game.take_back(450) }
+  expect white_after(edit game, 60) == white
+}
+
+test "a press that an aim has ended is still down, and can still become a hold" {
+  (ticks_after, white) = each((4, 4), (5, 5))
+  var game = aiming_for(1)
+  for _ in 0..4 { tap(edit game, 0) }
+  expect white_after(edit game, 4) == 0
+  game.press(finger, 200)
+  expect white_after(edit game, 4) == 1 and game.aim is none and not game.can_take_back(400)
+  expect white_after(edit game, ticks_after) == 1
+  game.release(finger, 650)
+  game.take_back(650)
+  expect white_after(edit game, 60) == white
+}
+
+test "a press that outlasts a hawk's view has two seconds from when it went down" {
+  (now, white) = each((20_000, 0), (20_001, 1))
+  var game = begun()
+  expect white_after(edit game, 335) == 0 and game.pass_on_show() is not none
+  game.press(space, 18_000)
+  game.end_view()
+  game.release(space, 19_900)
+  game.take_back(now)
+  expect white_after(edit game, 40) == white
+}
+
+test "taking back a tap too many for a whole coat leaves the others their patches" {
+  (times, white) = each((1, 40), (2, 39))
+  var game = aiming_for(38)
+  game.press(finger, 0)
+  expect white_after(edit game, 38 * 8) == 38
+  game.release(finger, 15_200)
+  for _ in 0..3 { tap(edit game, 15_200) }
+  expect game.waiting() == 2
+  for _ in 0..times { game.take_back(15_200) }
+  expect white_after(edit game, 24) == white
+}

@@ -48,6 +48,11 @@ fn press(event: KeyEvent) {
       event.prevent_default()
       play.hold_key(event)
     }
+    // Some browsers would go Back, which loses the autumn.
+    "Backspace" => {
+      event.prevent_default()
+      if not event.repeat { play.take_back(event.time_stamp) }
+    }
     "p" | "P" if not event.repeat => play.toggle_pause()
     "f" | "F" if not event.repeat => play.toggle_hurry()
     "t" | "T" if not event.repeat => trial.open()

@@ -100,6 +100,7 @@ test "the help pauses the game" {
   expect tab.has_text(css("dialog"), "If 4 stand out it looks again, and if 10 do it dives.")
   expect tab.has_text(css("dialog"), "A tap turns one patch, and quick taps wait their turn.")
   expect tab.has_text(css("dialog"), "Faster quickens the molt too")
+  expect tab.has_text(css("dialog"), "Press “Take back”, or Backspace, within two seconds")
   tab.click("Close")
   expect tab.is_visible("Paused") and text_of(tab, "#date") == "1 November, morning"
 }
@@ -120,7 +121,8 @@ fn misfits(tab: BrowserTab, width: Int, height: Int) -> List<Text> {
   tab.resize(width, height)
   screen = BoundingBox { x: 0.0, y: 0.0, width: F64(width), height: F64(height) }
   (hill, button) = (tab.bounding_box(css("#hill")), tab.bounding_box(css("#hold")))
-  trial = tab.bounding_box("Try a coat")
+  (trial, back) = (tab.bounding_box("Try a coat"), tab.bounding_box("Take back"))
+  count = tab.bounding_box(css(".molt p"))
   meter = tab.bounding_boxes(css(".meter li"))
 
   // The hill is 1,200 units wide, and the tips of her ears are at most 480 above its foot.
@@ -133,6 +135,11 @@ fn misfits(tab: BrowserTab, width: Int, height: Int) -> List<Text> {
       "the trial's button",
       holds(screen, trial) and not (meter + [button]).any(box => box.overlaps(trial)),
     ),
+    (
+      "Take back",
+      holds(screen, back) and not (meter + [button, trial, count]).any(box => box.overlaps(back)),
+    ),
+    ("the buttons' words", not tab.overflows_horizontally(css(".molt button"))),
     ("the meter", not meter.any(box => box.overlaps(button))),
     ("the meter's words", not tab.overflows_horizontally(css(".meter li"))),
     ("the aim", not tab.overflows_horizontally(css(".molt p"))),

@@ -34,6 +34,29 @@ pub fn tap(tab: BrowserTab, means: Means) {
   }
 }
 
+pub fn go_down(tab: BrowserTab, means: Means) {
+  match means {
+    :space => tab.key_down("space")
+    :enter => {
+      tab.focus("Hold to molt")
+      tab.key_down("enter")
+    }
+    :mouse => {
+      tab.point_at("Hold to molt", 20.0, 20.0)
+      tab.pointer_down()
+    }
+    :finger => tab.finger_down("Hold to molt", 20.0, 20.0)
+  }
+}
+
+pub fn come_up(tab: BrowserTab, means: Means) {
+  match means {
+    :space | :enter => tab.key_up(means.name)
+    :mouse => tab.pointer_up()
+    :finger => tab.finger_up()
+  }
+}
+
 // Returns just after the last tap.
 pub fn tap_times(tab: BrowserTab, count: Int, apart: Duration, means: Means = :space) {
   for i in 0..count {
@@ -77,6 +100,7 @@ pub fn window_sizes() -> List<(Int, Int)> {
   // These are phones and tablets, and then each side of the sizes at which the layout changes.
   var sizes: List<(Int, Int)> = [(320, 568), (568, 320), (667, 331), (1024, 768), (1024, 1366)]
   sizes.extend([(480, 800), (481, 800), (960, 1080), (961, 1080), (961, 577), (961, 576)])
+  sizes.extend([(1056, 700), (1057, 700), (1216, 700), (1217, 700)])
   var rng = random.new(1)
   for _ in 0..15 {
     (short, long) = (rng.between(320, 800), rng.between(568, 1300))

@@ -22,6 +22,10 @@ pub live is_molting = @game.is_molting()
 pub live waiting = @game.waiting()
 pub live aim = @game.aim
 
+// The real time of the latest frame of play, by the same clock as an event's.
+var frame_time: Millis = 0
+pub live can_take_back = @game.can_take_back(@frame_time)
+
 pub var scenery = Scenery(@autumn.season)
 pub var is_hurrying = false
 
@@ -66,6 +70,7 @@ pub fn release_pointer(event: PointerEvent) {
 
 pub fn release_keys() { @game.release_keys() }
 pub fn click(is_bare: Bool, time_stamp: F64) { @game.click(is_bare, millis(time_stamp)) }
+pub fn take_back(time_stamp: F64) { @game.take_back(millis(time_stamp)) }
 
 pub fn aim_for(white: WhiteCount) { @game.aim_for(white) }
 pub fn clear_aim() { @game.clear_aim() }
@@ -111,6 +116,7 @@ task keep_time {
   var last_frame = await Window.next_frame()
   loop {
     now = await Window.next_frame()
+    @frame_time = millis(now)
 
     // A hidden tab gets no frames, so a long gap counts as a short one.
     advance(min(now - last_frame, 250.0) / 1000.0)

@@ -11,9 +11,15 @@ pub view Help(on.close) {
       <dd>
         "Hold the button, or Space, and white fur spreads from her ears and feet toward her back. "
         "A tap turns one patch, and quick taps wait their turn. "
-        "A whole coat takes over two days, and none of it can be undone. "
+        "A whole coat takes over two days, and no patch can turn brown again. "
         "P pauses, and F makes the days go faster. "
         "Faster quickens the molt too, so a slow tap may turn more than one patch."
+      </dd>
+      <dt>"Take back a tap"</dt>
+      <dd>
+        "The meter marks the waiting patches in blue. Press “Take back”, or Backspace, within two "
+        "seconds to take back your latest tap. Once its patch has turned, it's too late, and a hold "
+        "can't be taken back."
       </dd>
       <dt>"Read the forecast"</dt>
       <dd>

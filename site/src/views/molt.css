@@ -1,7 +1,7 @@
 .molt {
   grid-area: molt;
   display: grid;
-  grid-template: "hare count try hold" auto "hare meter meter hold" auto / auto minmax(0, 1fr) auto 14.5rem;
+  grid-template: "hare count try back hold" auto "hare meter meter meter hold" auto / auto minmax(0, 1fr) auto auto 14.5rem;
   align-items: center;
   gap: 0.3rem 1.1rem;
   padding: 0.6rem 0.8rem;
@@ -11,6 +11,7 @@
 
 .molt :global(canvas) { grid-area: hare; width: 6.4rem; height: auto; }
 #try { grid-area: try; }
+#take-back { grid-area: back; touch-action: manipulation; }
 .count { grid-area: count; color: var(--faint); }
 #aim { margin-left: 0.3rem; color: var(--gold); white-space: nowrap; }
 .count strong { color: var(--ink); font: 600 1.2rem var(--font-heading); }
@@ -58,16 +59,26 @@ kbd {
 }
 
 /* Where the bar is short of room, the portrait gives way to the meter. */
-@container game (max-width: 68rem) {
-  .molt { grid-template: "count try hold" auto "meter meter hold" auto / minmax(0, 1fr) auto 12.5rem; column-gap: 0.75rem; }
+@container game (max-width: 74rem) {
+  .molt { grid-template: "count try back hold" auto "meter meter meter hold" auto / minmax(0, 1fr) auto auto 12.5rem; column-gap: 0.75rem; }
   .molt :global(canvas) { display: none; }
 }
 
-@container game (max-width: 56rem) {
-  .molt { grid-template: "count try" auto "meter hold" auto / minmax(0, 1fr) 10rem; column-gap: 0.5rem; padding-inline: 0.5rem; }
+@container game (max-width: 64rem) {
+  .molt { grid-template: "count try back" auto "meter hold hold" auto / minmax(0, 1fr) 6rem 6rem; }
+  #try, #take-back { padding-inline: 0; }
   #hold { height: 3.6rem; }
+}
+
+@container game (max-width: 56rem) {
+  .molt { grid-template-columns: minmax(0, 1fr) 4.75rem 4.75rem; column-gap: 0.5rem; padding-inline: 0.5rem; }
   .meter { gap: 2px; font-size: 0.65rem; }
   button strong { font-size: 1.1rem; }
+  kbd { display: none; }
+}
+
+@media (max-width: 23rem) {
+  button strong { font-size: 1.05rem; }
   kbd { display: none; }
 }
 
@@ -79,8 +90,8 @@ kbd {
   .molt {
     position: sticky;
     bottom: 0;
-    grid-template: "hare count count" auto "hare meter meter" auto "try try hold" auto / auto 1rem minmax(0, 1fr);
-    gap: 0.2rem 0.75rem;
+    grid-template: "hare count count" auto "hare meter meter" auto "try back hold" auto / 4.2rem 3.4rem minmax(0, 1fr);
+    gap: 0.2rem 0.5rem;
     margin: 0 -0.5rem;
     padding: 0.4rem 0.75rem 0.8rem;
     border-radius: var(--radius) var(--radius) 0 0;
@@ -91,6 +102,6 @@ kbd {
   .molt :global(canvas) { width: 4.2rem; }
   .meter { gap: 3px; font-size: 0.7rem; }
   .meter i { height: 0.6rem; }
-  #try { height: 100%; padding-inline: 0; border-radius: 14px; }
+  #try, #take-back { height: 100%; padding-inline: 0.4rem; border-radius: 14px; white-space: normal; }
   #hold { height: 3.6rem; }
 }

@@ -29,6 +29,7 @@ pub view MoltBar() {
     >
       "Try a coat"
     </button>
+    <TakeBackButton/>
     <HoldButton/>
   </section>
 }
@@ -54,6 +55,24 @@ view Meter(coat: Coat, waiting: WhiteCount, aim: WhiteCount?) {
       </li>
     }
   </ol>
+}
+
+// This is dimmed and not disabled, so that it keeps the focus when its last tap goes.
+view TakeBackButton() {
+  <button
+    id="take-back"
+    class="small"
+    // A tooltip would cover the meter or the molt button, so the help names the key.
+    aria-keyshortcuts="Backspace"
+    aria-disabled={not play.can_take_back}
+    on.click={play.take_back(event.time_stamp)}
+    // Enter would click again at each repeat.
+    on.keydown={if event.key == "Enter" and event.repeat { event.prevent_default() }}
+    // A long touch asks for the browser's menu, which would pause.
+    on.contextmenu={event.prevent_default()}
+  >
+    "Take back"
+  </button>
 }
 
 view HoldButton() {

@@ -1,7 +1,7 @@
 import random
 import test_tabs { BrowserTab, becomes_true, css, open_tab, wait }
 import ../helpers {
-  Means, aim_for, begun, playing_at, says_whitening, shows_hawk, slider, slider_reading, tap,
+  Means, aim_for, begun, come_up, go_down, playing_at, says_whitening, shows_hawk, slider, slider_reading, tap,
   tap_times, text_of, waiting_count, white_count,
 }
 
@@ -153,29 +153,6 @@ test "a press that begins during a hawk's view and outlasts it is worth one patc
   tab.key_up("space")
   wait(2s)
   expect white_count(tab) == 1
-}
-
-fn go_down(tab: BrowserTab, means: Means) {
-  match means {
-    :space => tab.key_down("space")
-    :enter => {
-      tab.focus("Hold to molt")
-      tab.key_down("enter")
-    }
-    :mouse => {
-      tab.point_at("Hold to molt", 20.0, 20.0)
-      tab.pointer_down()
-    }
-    :finger => tab.finger_down("Hold to molt", 20.0, 20.0)
-  }
-}
-
-fn come_up(tab: BrowserTab, means: Means) {
-  match means {
-    :space | :enter => tab.key_up(means.name)
-    :mouse => tab.pointer_up()
-    :finger => tab.finger_up()
-  }
 }
 
 // No press here lasts as long as a patch takes, so holding adds nothing to the count.

@@ -32,6 +32,21 @@ await runCases([
   ["a bare click counts if a screen reader lets only its key's release through", 1, () => {
     key("up", "Enter"); click()
   }],
+  ["a bare click can be taken back", 2, async () => {
+    click(); click(); click(); await wait(250); takeBack()
+  }],
+  ["a press and its bare click are taken back as one tap", 1, async () => {
+    for (let i = 0; i < 3; i++) { pointer("down"); pointer("up"); click() }
+    await wait(250); takeBack(); takeBack()
+  }],
+  ["the late click of a press that's been taken back adds nothing", 0, async () => {
+    pointer("down"); await wait(200); pointer("up"); await wait(50); takeBack(); click()
+  }],
+  ["a flood of bare clicks can be taken back one by one", 3, async () => {
+    for (let i = 0; i < 1000; i++) click()
+    await wait(250)
+    for (let i = 0; i < 997; i++) takeBack()
+  }],
   ["a pause drops the bare clicks that are waiting", 0, async () => {
     click(); click(); pause(); await wait(250); await begin()
   }],

@@ -40,6 +40,7 @@ function addSteps() {
       const code = key == " " ? "Space" : key
       send(new KeyboardEvent(`key${way}`, { ...options, key, code, ...details }))
     },
+    takeBack: () => find("#take-back").click(),
     pause: () => find("[aria-label=Pause]").click(),
     showsHawk: () => find(".hawk-view") != null,
     whiteCount: () => parseInt(find("#white-count").textContent),

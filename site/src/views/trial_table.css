@@ -22,6 +22,25 @@ th small { display: block; font-size: inherit; font-weight: normal; }
 .only { font-style: italic; }
 .key { font-size: 0.78rem; }
 
+/* This lies over the table's foot and takes no room, so showing it can't change what fits. */
+:global(dialog.trial) > .more { position: relative; z-index: 2; margin-top: -0.5rem; pointer-events: none; }
+.more::before { content: ""; position: absolute; inset: auto 0 0; height: 1.75rem; background: linear-gradient(transparent, var(--night)); }
+
+.more span {
+  position: absolute;
+  bottom: -0.4rem;
+  left: 50%;
+  display: flex;
+  align-items: center;
+  gap: 0.2rem;
+  padding: 0 0.6rem;
+  border-radius: 1rem;
+  background: var(--rule);
+  color: var(--gold);
+  font-size: 0.78rem;
+  translate: -50%;
+}
+
 .strip { display: flex; overflow: hidden; height: 0.55rem; margin-block: 0.2rem; border-radius: 3px; }
 .strip i { flex-basis: 0; background: var(--tone); }
 

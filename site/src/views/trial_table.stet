@@ -1,5 +1,7 @@
 // The trial's table, which sets her three places against now and each day of the forecast.
+import browser
 import fields
+import icons { Icon }
 import extra/data_table
 import ../play
 import ../rules/calendar { date, day_of }
@@ -13,6 +15,7 @@ data Heading { place: Text, time: Text }
 Heading is fields.Fields
 
 pub view TrialTable(white: WhiteCount) {
+  var has_more_below = false
   live rows = try_coat(play.autumn, white)
   live lying = centimeters(play.autumn.snow_depth())
   live dates = @rows[0].cells.map(cell => date(day_of(cell.rest)))
@@ -22,10 +25,24 @@ pub view TrialTable(white: WhiteCount) {
     @rows.map(row => Heading { place: row.now.place.shelter.title, time: row.time.name })
   live table = data_table.table(@headings, heading => heading.time, @columns)
 
+  // The browser rounds these heights, so the very end may seem to be a pixel away.
+  fn measure(box: HTMLElement) {
+    @has_more_below = F64(box.scroll_height - box.client_height) - box.scroll_top > 1.0
+  }
+
+  // The window changes the height of the box that scrolls, and the slider that of the table in it.
+  fn watch(box: HTMLElement) {
+    observer = ResizeObserver(_ => measure(box))
+    observer.observe(box)
+    observer.observe(box.query_selector("table") else panic("the box holds a table"))
+    box.on_scroll(_ => measure(box))
+  }
+
   <data_table.Table
     table={@table}
     label="How this coat would do in each place, now and on each forecast day"
     cards={false}
+    on.mount={watch(element)}
   >
     // The package's own rows have no header cell, which a screen reader needs to name the place.
     view row(stop, heading) {
@@ -46,6 +63,11 @@ pub view TrialTable(white: WhiteCount) {
       </tr>
     }
   </data_table.Table>
+  if @has_more_below {
+    <p class="more" aria-hidden="true">
+      <span>"More below"<Icon name={icons.chevron_down}/></span>
+    </p>
+  }
   if not @dates.is_empty() {
     <small class="key">"Each strip runs from the least snow to the most."</small>
   }

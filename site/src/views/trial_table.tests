@@ -1,4 +1,4 @@
-import test_tabs { BoundingBox, BrowserTab, becomes_true, css, open_tab }
+import test_tabs { BoundingBox, BrowserTab, becomes_true, css, open_tab, wait }
 import ../helpers {
   begun, holds, slider, slider_reading, tap_times, text_of, white_count, window_sizes,
 }
@@ -129,6 +129,48 @@ test "the columns run out as winter comes" {
   expect tab.count(css("dialog")) == 0
 }
 
+const scroller = ".trial div:has(> table)"
+
+fn says_more_below(tab: BrowserTab) -> Bool {
+  wait(250ms)
+  tab.is_visible("More below")
+}
+
+test "the table says that there's more below, until it's scrolled to the end" {
+  tab = tried_from_welcome(16)
+  expect not says_more_below(tab)
+  tab.resize(320, 568)
+  expect says_more_below(tab)
+  box = tab.bounding_box(css(scroller))
+  tab.scroll_by(css(scroller), 0.0, 40.0)
+  expect says_more_below(tab)
+  tab.scroll_by(css(scroller), 0.0, 500.0)
+  expect not says_more_below(tab) and tab.bounding_box(css(scroller)) == box
+  tab.scroll_by(css(scroller), 0.0, -20.0)
+  expect says_more_below(tab)
+  tab.click("Close")
+  tab.press("t")
+  expect says_more_below(tab)
+}
+
+test "as the window and the slider change, the table says that there's more just when there is" {
+  set_time_limit(120s)
+  tab = tried_from_welcome(0)
+  var answers = List<Bool>()
+  for (width, height) in [(320, 672), (568, 320), (844, 390), (1024, 768)] {
+    tab.resize(width, height)
+    for white in [0, 16, 40] {
+      tab.type(slider, "{white}")
+      answers.push(says_more_below(tab))
+      hidden = tab.bounding_box(css("table")).height - tab.bounding_box(css(scroller)).height
+      expect answers.last() == (hidden > 1.0)
+    }
+  }
+
+  // In the first window, the slider alone makes the difference.
+  expect answers[..3].has(true) and answers[..3].has(false)
+}
+
 // Says what's off the screen, cut off or too small to use.
 fn misfits(tab: BrowserTab, width: Int, height: Int) -> List<Text> {
   tab.resize(width, height)
@@ -139,7 +181,7 @@ fn misfits(tab: BrowserTab, width: Int, height: Int) -> List<Text> {
     ("the dialog", holds(screen, dialog)),
     ("a width", not tab.overflows_horizontally(css("html, .trial, .trial :is(div, th, td)"))),
     ("a control", controls.all(box => holds(dialog, box))),
-    ("the table", tab.bounding_box(css(".trial div:has(> table)")).height >= 150.0),
+    ("the table", tab.bounding_box(css(scroller)).height >= 150.0),
   ]
 
   checks.filter(((_, fits)) => not fits).map(((part, _)) => "{part} at {width} by {height}")

@@ -105,6 +105,14 @@ test "the help pauses the game" {
   expect tab.is_visible("Paused") and text_of(tab, "#date") == "1 November, morning"
 }
 
+test "all of the help shows at once on a laptop" {
+  tab = open_tab("/")
+  tab.resize(1280, 720)
+  tab.click("How to play")
+  dialog = tab.bounding_box(css("dialog"))
+  expect tab.bounding_boxes(css("dialog :is(h2, button)")).all(box => holds(dialog, box))
+}
+
 test "on a phone held either way, the hill and the button are both on the screen" {
   (width, height) = each((360, 700), (844, 390), (667, 375))
   tab = begun()

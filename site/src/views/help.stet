@@ -4,7 +4,7 @@ import ../rules/hawk { glare_for_chase, glare_for_second_look }
 import ./modal { Modal }
 
 pub view Help(on.close) {
-  <Modal aria-label="How to play" on.close={on.close()}>
+  <Modal class="wide" aria-label="How to play" on.close={on.close()}>
     <h2>"How to play"</h2>
     <dl>
       <dt>"Hold to molt"</dt>

@@ -26,6 +26,9 @@ claim never uses Game.step except [play.keep_time]
 claim never uses Game.start_over except [cards.Paused, Ending, play.follow_address]
 claim never uses Game.new except [Game.start_over, play.game]
 
+// Only Backspace and its button take back a tap.
+claim never uses Game.take_back except [press, molt.TakeBackButton]
+
 // Only the trial sets an aim or takes one back.
 claim never uses Game.aim_for except [Trial]
 claim never uses Game.clear_aim except [Trial]
@@ -38,6 +41,9 @@ claim never uses Scores.add except [hills.record]
 fn press(event: KeyEvent) {
   claim if Game.press called { event.key == " " and not event.repeat }
   claim Game.press.calls.size <= 1
+  claim if Game.take_back called { event.key == "Backspace" and not event.repeat }
+  claim Game.take_back.calls.size <= 1
+  claim if event.key == "Backspace" { Game.pause never called }
 
   // While Command is down, a Mac doesn't report that other keys have been let go.
   if event.key == "Meta" { play.release_keys() }

@@ -18,7 +18,8 @@ const time_to_take_back = 2000
 
 pub type Button {
   holders: Set<Holder>,
-  // The holders that went down during the hawk's view that's showing, and when. None has counted yet.
+  // The holders that went down during the hawk's view that's showing, and when. None has counted
+  // yet.
   early: Map<Holder, Millis>,
   // The presses that an aim has ended, but that haven't come up. Each may still bring its click.
   ended: Set<Holder>,
@@ -34,7 +35,14 @@ pub type Button {
 pub fn Button.new() -> Button {
   claim not result.is_molting() and result.early.is_empty() and result.unclicked_at is none
 
-  Button { holders: Set(), early: Map(), ended: Set(), ticks_owed: 0, unclicked_at: none, taps: Taps() }
+  Button {
+    holders: Set(),
+    early: Map(),
+    ended: Set(),
+    ticks_owed: 0,
+    unclicked_at: none,
+    taps: Taps(),
+  }
 }
 
 pub fn Button.is_molting(self) -> Bool { not @holders.is_empty() or @ticks_owed > 0 }
@@ -44,7 +52,10 @@ pub spec fn Button.promised(self, coat: Coat) -> Int {
   min((coat.growth + @ticks_owed) / ticks_per_patch, patch_count)
 }
 
-// How many of those have yet to turn.
+// The same, but counting any taps too many for a whole coat.
+pub spec fn Button.asked(self, coat: Coat) -> Int { (coat.growth + @ticks_owed) / ticks_per_patch }
+
+// How many of the promised patches have yet to turn.
 pub fn Button.waiting(self, coat: Coat) -> WhiteCount {
   claim result == @promised(coat) - coat.white_count()
 

@@ -5,6 +5,7 @@ import ./button { Button, Holder, Millis }
 import ./calendar { end_of }
 import ./coat { WhiteCount, full_growth }
 import ./season { Seed }
+import ./taps { Tap }
 
 pub type Phase = ready | playing | paused | over
 
@@ -34,6 +35,11 @@ pub type Game {
     if @is_molting() { old @is_molting() }
   }
   claim every method except [press, click, end_view, step] { @promised() <= old @promised() }
+  // A tap is lost only when it's taken back or play stops, and none is remembered once it has.
+  claim every method except [take_back, pause, finish, start_over] {
+    @promised() >= old @promised()
+  }
+  claim if @phase != :playing { @button.taps.all.is_empty() }
   // Only a press holds the button down, so she stops once every press has been let go.
   claim every method except [press] {
     every holder: Holder {
@@ -81,7 +87,12 @@ fn Game.is_running(self) -> Bool { @phase == :playing and not @is_viewing }
 // How many white patches she'll end with, if the button is let go and play goes on.
 spec fn Game.promised(self) -> Int { @button.promised(@autumn.coat) }
 
-// How many of those have yet to turn.
+// The same, but counting any taps too many for a whole coat.
+spec fn Game.asked(self) -> Int { @button.asked(@autumn.coat) }
+
+spec fn Game.latest_tap(self) -> Tap? { @button.taps.all.last() }
+
+// How many of the promised patches have yet to turn.
 pub fn Game.waiting(self) -> WhiteCount {
   claim result == @promised() - @autumn.coat.white_count()
   claim if @phase != :playing { result == 0 }
@@ -94,6 +105,10 @@ spec fn Game.is_held_by(self, holder: Holder) -> Bool { @button.is_held_by(holde
 pub fn Game.press(edit self, holder: Holder, now: Millis) {
   spec counts = old @phase == :playing and not old @is_viewing
   claim @promised() == min(old @promised() + if counts { 1 } else { 0 }, 40)
+  claim if counts {
+    @asked() == old @asked() + 1 and @latest_tap() == Tap { down_at: now, holder }
+  }
+
   claim @is_molting() == (@phase == :playing)
   claim every other: Holder {
     @is_held_by(other) == (old @is_held_by(other) or (other == holder and @phase == :playing))
@@ -109,6 +124,10 @@ pub fn Game.click(edit self, is_bare: Bool, now: Millis) {
     and is_bare
     and not (old @button).awaits_click(now)
   claim @promised() == min(old @promised() + if counts { 1 } else { 0 }, 40)
+  claim if counts {
+    @asked() == old @asked() + 1 and @latest_tap() == Tap { down_at: now, holder: none }
+  }
+
   claim if not counts { @is_molting() == old @is_molting() }
 
   if @is_running() { @button.click(is_bare, now) }
@@ -132,9 +151,29 @@ pub fn Game.release_keys(edit self) {
   @button.release_keys()
 }
 
-pub fn Game.can_take_back(self, now: Millis) -> Bool { @button.can_take_back(@autumn.coat, now) }
+pub fn Game.can_take_back(self, now: Millis) -> Bool {
+  spec is_recent = @latest_tap() is some(tap) and now <= tap.down_at + 2000
+  spec is_pressed = any holder: Holder { @button.is_down(holder) }
+  claim result == (is_recent and not is_pressed and @promised() > @autumn.coat.white_count())
 
-pub fn Game.take_back(edit self, now: Millis) { @button.take_back(@autumn.coat, now) }
+  @button.can_take_back(@autumn.coat, now)
+}
+
+pub fn Game.take_back(edit self, now: Millis) {
+  spec before = old @button.taps.all
+  claim if old @can_take_back(now) {
+    @asked() == old @asked() - 1 and @button.taps.all == before[..before.size - 1]
+  } else {
+    identical(self, old self)
+  }
+
+  // It never costs her more than one patch, and play, the hawk's view and her aim go on as they
+  // were.
+  claim old @promised() - 1 <= @promised() <= old @promised()
+  claim identical(self, Game { ..old self, button: @button })
+
+  @button.take_back(@autumn.coat, now)
+}
 
 // A coat that's no whiter than hers can't be aimed for.
 pub fn Game.aim_for(edit self, white: WhiteCount) {

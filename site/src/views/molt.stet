@@ -2,6 +2,7 @@
 import ../play
 import ../rules/body { Part, patch_count, patches }
 import ../rules/coat { Coat, WhiteCount }
+import ../rules/game { Game }
 import ./portrait { Portrait }
 import ./trial
 
@@ -59,6 +60,8 @@ view Meter(coat: Coat, waiting: WhiteCount, aim: WhiteCount?) {
 
 // This is dimmed and not disabled, so that it keeps the focus when its last tap goes.
 view TakeBackButton() {
+  claim never uses Game.pause
+
   <button
     id="take-back"
     class="small"

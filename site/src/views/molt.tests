@@ -1,8 +1,8 @@
 import random
 import test_tabs { BrowserTab, becomes_true, css, open_tab, wait }
 import ../helpers {
-  Means, aim_for, begun, come_up, go_down, playing_at, says_whitening, shows_hawk, slider, slider_reading, tap,
-  tap_times, text_of, waiting_count, white_count,
+  Means, aim_for, begun, come_up, go_down, playing_at, says_whitening, shows_hawk, slider,
+  slider_reading, tap, tap_times, text_of, waiting_count, white_count,
 }
 
 with test_tabs

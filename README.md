@@ -133,7 +133,20 @@ call its methods.
     *Checked by the compiler:* only the trial sets an aim or takes one back, and it can't press, let a
     tick go by or start over. *Only tested:* that the aim is the slider's coat, and what the meter says.
 13. **Taking back removes one tap at most, and every other tap is still worth one patch.**
+    *Proved:* a tap can be taken back just when no press is down, a patch is waiting, and the latest
+    tap that's remembered went down at most two seconds ago. Taking back then forgets that tap alone,
+    and takes one off the patches that she's been asked for, where a tap adds one. Otherwise it changes
+    nothing. She never ends with more for it, or with two fewer, and rules 1 and 6 still hold. A press
+    or a bare click that counts while the clock runs becomes the latest tap, and none is remembered once
+    play stops. The number that are waiting is what she'll end with, less what she has.
+    *Only tested,* against a slow model: which taps stay remembered as presses come up, become holds or
+    outlast a hawk's view. Page tests check the real seconds, the meter's marks and the dimming.
 14. **Taking back never pauses play, or changes the weather or a hawk's record.**
+    *Proved:* it changes nothing in the game but the molt button's state, so her fur, her aim and a
+    hawk's view stay too. The key handler takes back only for a Backspace that isn't a repeat, at most
+    once, and never pauses for that key. *Checked by the compiler:* only that handler and the "Take
+    back" button can take back, and the button can't pause. *Only tested:* that a held Enter doesn't
+    work the button again.
 
 ### Where the proofs stop
 
@@ -141,8 +154,9 @@ call its methods.
   Tests check that the snow is drawn on the spots that hawks take for snow, and that each shelter's
   outline covers the middles of just the patches that it hides. Page tests play whole autumns,
   interrupt presses, read back figures and pixels, and check that the controls and the trial fit
-  windows from 320 by 568 up, either way round. test/no_sound.mjs checks that notes start only when
-  the sound is on, and that play goes on without audio. No test listens to them.
+  windows from 320 by 568 up, either way round. The meter's colors have only been looked at.
+  test/no_sound.mjs checks that notes start only when the sound is on, and that play goes on without
+  audio. No test listens to them.
 - The claims about a game cover its methods. Only play.stet can change the page's game, and it can't
   make a second one. But no claim would stop it from keeping a copy and putting that back later.
   A page test counts her patches after pauses, the help and the other interruptions.
@@ -249,7 +263,7 @@ So spots 2 to 6 count for patch 4. The ring joins up, so for patch 1 they're 24,
 
 | In site/src | |
 |-|-|
-| rules/ | The game, coat, button, weather, hillside, hawks, diary and trial, as plain values and functions |
+| rules/ | The game, coat, button, taps, weather, hillside, hawks, diary and trial, as plain values and functions |
 | rules/molts.stet, rules/proofs/ | Words and proofs for the claims about the safest molt. The page runs none of it |
 | art/ | Drawing on the canvas |
 | views/ | The parts of the page, each with its styles and its page tests |
@@ -259,4 +273,4 @@ The page uses Stet's look, icons, dialog, toasts and tooltips, and extra/data_ta
 draws that table's rows itself, to give each a header, and turns the table on its side on a phone,
 since the package's cards showed only one place at a time. The forecast and the round aren't tables,
 but a few fixed pictures with captions. It leaves widgets/shortcuts, which hears presses but not
-releases, and the main key here is held.
+releases, and the main key here is held. "Take back" has no tooltip, since that covered the meter.

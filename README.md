@@ -53,100 +53,104 @@ The first three are the brief's. They're kept in site/src/rules, which has no va
 keeps its play in one `Game`, and the claims at the top of site/src/app.stet say which handlers may
 call its methods.
 
+A *tick* is one step of the game's clock, and a patch takes eight to grow. A *bare click* is a click
+with no press of its own, which a screen reader may send.
+
+For every rule, three things are only tested: **that a key, click or touch reaches the game, how long
+things take in real seconds, and what the page shows.** REVIEWS.md lists cases where these go wrong.
+
 1. **The number of white patches never falls during an autumn, and only a press raises it.**
-   *Proved:* nothing that can be done to a game turns a patch brown, except starting over, which
-   begins a new autumn. Only a press or a bare click starts a molt, and fur grows only while the
-   clock runs. Only a press holds the button down, and its release lets go of just that press. A key
-   is let go whatever name it comes up with, and is never held under Command, which hides releases.
-   *Checked by the compiler,* for every handler and task: only the key handler and the molt button
-   can press, only the clock can let a tick go by, and only the pause card, the ending and a change
-   of hillside can start over. It's proved that the key handler presses only for Space.
-   *Only tested:* which events the molt button, the pause card and the ending answer to, and that the
-   game pauses when the browser takes the keyboard away.
+   *Proved:* no patch turns brown, except by starting over. Only a press or a bare click starts a molt,
+   and fur grows only while the clock runs. Only a press holds the button down, and once the game hears
+   its release, just that press ends. A key is let go even if it comes up under another name. A key that
+   goes down under Command, which hides releases, isn't a press.
+   *Checked by the compiler:* only the keyboard and the molt button can press, and only the clock can let
+   a tick go by. Only the pause card, the ending and a change of hillside can start over. It's proved that
+   Space is the only key that molts from anywhere on the page.
+   *Only tested:* that the molt stops when a release might be missed, as when Command goes down during a
+   hold or the browser takes the keyboard away.
 2. **A hawk judges only exposed fur, against the ground immediately around it.**
    *Proved:* its verdict is the same however you change hidden fur, or ground that's more than nine
-   columns or rows from the middle of the hare, who is 13 long. It's given her coat, her place in the
-   round and the snow as they are at that tick. An exposed patch stands out just when fewer than two
-   of its five spots have its color, and the verdict changes at 4 such patches and at 10. So on
-   ground of one color, she's unseen if all her exposed fur has that color.
-   *Only tested:* which patches each shelter exposes, and which spot is nearest to each patch. A test
-   reads the table of spots below, and checks it against the hawk for every patch.
+   columns or rows from the middle of the hare, who is 13 columns long. It judges her coat, her place and
+   the snow as they are at that moment. An exposed patch stands out just when fewer than two of its five
+   spots of ground have its color. The hawk looks again at 4 such patches, and dives at 10. So on ground
+   of one color, she's unseen if all her exposed fur has that color.
+   *Only tested:* which patches each shelter exposes, and that each patch's spots are those in the table
+   below.
 3. **The weather is fixed by the seed, and never reacts to the coat.**
-   *Proved:* play never changes the season, which holds the weather, the hillside and the hawks'
-   times, and two hares in one season have the same snow at the same moment. *Checked by the
-   compiler:* a season is made from its seed and nothing else. *Only tested:* that seasons stay the
-   same from one version of the page to the next. Six hillsides have their snow, ground, forecast,
-   hawks and verdicts pinned, and the first hundred have their hawks' times pinned.
+   *Proved:* play never changes the season, which is the weather, the hillside and the hawks' times. Two
+   hares in one season have the same snow at the same moment.
+   *Checked by the compiler:* a season is made from its seed and nothing else.
+   *Only tested:* that seasons stay the same from one version of the page to the next. That's checked in
+   full for six hillsides, and for the hawks' times on the first hundred.
 4. **The forecast is vague but honest.**
    *Proved:* each range holds that day's depth at noon, to the nearest centimeter. It's at most 5 cm
    wide for tomorrow and 3 cm wider for each day after, and only narrows as its day comes nearer.
-5. **Every autumn can be got through without a chase, and the safest molt is the safest.**
-   *Proved:* a hare who follows the safest molt, tick by tick, sees the winter in with no chase, and
-   is half changed for at least three hawks. No hare who meets all 16 has fewer dives, or as few and
-   fewer second looks. That rests on a check as each season is dealt, since seasons are drawn from the
-   seed until one passes. *Only tested:* that the drawing ends, which slow/every_seed.stet tries for
-   all 999,999 seeds, and, on the first hillside, that presses on the page can do as well.
+5. **Every autumn can be got through without a dive, and no molt beats the safest one on the chart.**
+   *Proved:* a hare who follows the safest molt, tick by tick, sees the winter in with no dive, and has
+   10 to 30 white patches for at least three hawks. No hare who meets all 16 has fewer dives, or as few
+   and fewer second looks. That a molt with no dive exists is checked each time a season is dealt, since
+   seasons are drawn from the seed until one passes.
+   *Only tested:* that one does pass, which slow/every_seed.stet tries for all 999,999 seeds, and that a
+   player's presses can match the safest molt, which is tried on the first hillside.
 6. **Each tap is worth one patch,** unless it's taken back, play is stopped first or she's already all
    white. A press that lasts longer than a patch takes is a hold, and may be worth more.
    *Proved:* while the clock runs, a press adds one to the white patches that she'll end with,
    whatever is waiting already. So does a bare click, but a press and its own click add just one
    between them. Neither letting go nor time going by takes one away. A press during a hawk's view
    adds one only if it's still down when the view closes, and stopping play drops all that's waiting.
-   *Only tested:* that each key press, click and touch reaches the button, and just once, and that a
-   press that outlasts a view does count.
+   *Only tested:* that a press that outlasts a hawk's view does count.
 7. **However you press, she never whitens faster than with the button held down.**
    *Proved:* until she's all white or the autumn ends, each tick grows the same amount of fur while
    the button is down or a tap is waiting, and none otherwise. A press that an aim has ended counts
-   as let go. *Only tested:* how fast the ticks come, which makes a patch take 0.4 seconds, or less
-   when the days are hurrying.
+   as let go.
 8. **Every hawk is recorded and shown as it judged her.**
    *Proved:* each hawk that has come is on record, once and in order, and its record never changes.
-   Each one stops the clock, and the pass that's put on show is that hawk's. The entry that's made
-   from a pass has its verdict and its figures. What the daily round works out for the place where
-   she is, is what a hawk would find, and its other places get the same coat and snow.
-   *Only tested:* that the page draws these, which a test reads back for every hawk of two autumns,
-   and how long a view lasts.
+   Each one stops the clock, and the view is given that hawk's record. Its diary entry has its verdict
+   and its figures. The daily round works out what a hawk would find where she is now, and judges her
+   other places with the same coat and snow.
 9. **The fourth dive ends the autumn, and no earlier one does.**
    *Proved:* an autumn is over just when she has had four dives or the 24 days are up, and no tick
-   goes by after that. Only the fourth dive is the one that caught her. The ending never comes early,
-   and no score is taken from an autumn that isn't over. The score that's worked out for an autumn
-   counts her escapes and the hawks that never saw her, and there's none if she was caught. Adding a
-   score replaces only a worse one for the same hillside. *Only tested:* that the ending does come,
-   that this is the score that's added, and that the browser remembers it.
-10. **The trial is honest.** A hawk that meets a cell's coat at that place and time finds a count
-    within the cell's range.
-    *Proved:* just that, for every season and however play goes on. A cell's snow is the forecast's,
-    widened as below, and holds the depth that really comes. Both ends of its range of counts are met
-    at some depth that rounds into that snow. Its coat is the trial's, or else the whitest that there's
-    time to grow. "Now" is given the trial coat and the snow that's lying.
-    *Only tested:* the strips, against a slow model, and the words and figures that the table draws.
+   goes by after that. Only the fourth dive catches her, and neither the ending nor a score comes early.
+   A score counts her escapes and the hawks that never saw her, and there's none if she was caught. It
+   replaces only a worse one for the same hillside.
+   *Only tested:* that the ending does come, and that the browser then saves that score.
+10. **The trial is honest.** If she has a cell's coat when a hawk comes at that place and time, the
+    number of patches that stand out is within the cell's range.
+    *Proved:* that holds in every season, however play goes on. A cell's range of snow is the forecast's,
+    widened as below, and holds the depth that really comes. Its fewest and most patches each come from
+    some depth in that range. Its coat is the trial's, or else the whitest that there's time to grow.
+    "Now" judges the trial coat on the snow that's lying.
+    *Only tested:* the colored strips.
 11. **The trial gives nothing away.** It knows no more of the coming snow than the forecast says, and
     nothing of when hawks come.
     *Proved:* two autumns with the same hillside, time, coat, lying snow and forecast get the same
-    cells, whatever snow and hawks are to come. No claim stops the view from drawing something more.
+    cells, whatever snow and hawks are to come.
 12. **Trying or aiming never changes her coat or the weather, and an aim only ends a hold.** Each tap
     is still worth one patch.
     *Proved:* setting or clearing an aim changes nothing else in the game, and rule 6 holds with an aim
-    as without. An aim is always whiter than she is. The tick that reaches it clears it and ends every
-    press, and no other tick does either. Time spent holding never takes her past it, though taps can.
-    No press, pause or hawk's view changes it, and starting over or the ending clears it.
+    as without. An aim is always whiter than she is. When she reaches it, and not before, it's cleared
+    and every press ends. Time spent holding never takes her past it. Waiting taps can, and the press
+    that begins a hold counts as one of those. No press, pause or hawk's view changes an aim, and
+    starting over or the ending clears it.
     *Checked by the compiler:* only the trial sets an aim or takes one back, and it can't press, let a
-    tick go by or start over. *Only tested:* that the aim is the slider's coat, and what the meter says.
+    tick go by or start over.
+    *Only tested:* that the aim is the slider's coat.
 13. **Taking back removes one tap at most, and every other tap is still worth one patch.**
-    *Proved:* a tap can be taken back just when no press is down, a patch is waiting, and the latest
-    tap that's remembered went down at most two seconds ago. Taking back then forgets that tap alone,
-    and takes one off the patches that she's been asked for, where a tap adds one. Otherwise it changes
-    nothing. She never ends with more for it, or with two fewer, and rules 1 and 6 still hold. A press
-    or a bare click that counts while the clock runs becomes the latest tap, and none is remembered once
-    play stops. The number that are waiting is what she'll end with, less what she has.
-    *Only tested,* against a slow model: which taps stay remembered as presses come up, become holds or
-    outlast a hawk's view. Page tests check the real seconds, the meter's marks and the dimming.
+    *Proved:* she ends with exactly one patch fewer, or still with 40 if she had a tap to spare. The game
+    forgets only the latest tap, and rules 1 and 6 still hold. It works just when a patch is waiting, no
+    press is down, and the latest tap that the game remembers went down at most two seconds ago.
+    Otherwise it changes nothing. A tap that counts while the clock runs becomes the latest, and stopping
+    play forgets them all. The number that are waiting is what she'll end with, less what she has.
+    *Only tested:* which taps the game goes on remembering, and so that a hold can't be taken back, nor
+    the taps before it. Also that a press that an aim has ended is down until it really comes up.
 14. **Taking back never pauses play, or changes the weather or a hawk's record.**
-    *Proved:* it changes nothing in the game but the molt button's state, so her fur, her aim and a
-    hawk's view stay too. The key handler takes back only for a Backspace that isn't a repeat, at most
-    once, and never pauses for that key. *Checked by the compiler:* only that handler and the "Take
-    back" button can take back, and the button can't pause. *Only tested:* that a held Enter doesn't
-    work the button again.
+    *Proved:* it leaves all of those alone, and her fur, her aim and a hawk's view too. No key but
+    Backspace takes back from anywhere on the page. It does so at most once for each press, never for an
+    auto-repeat, and never pauses.
+    *Checked by the compiler:* only the keyboard and the "Take back" button can take back, and the button
+    can't pause.
+    *Only tested:* that holding Enter on that button takes back just one tap.
 
 ### Where the proofs stop
 

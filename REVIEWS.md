@@ -67,3 +67,71 @@ README.md admits each of these, and I saw each happen.
 - **A hold can end one patch past the aim,** since its press counts as a tap. Aim for 3, tap three times
   quickly and then hold, and she ends with 4.
 - **A screen reader's late click is a second tap.** A press with its click 0.15 seconds later gave 2 patches.
+
+## 9 January 2027, a second review, at e96d4d4
+
+The code is the same as above, so I looked elsewhere and didn't try those five bugs again. I played the
+built page in headless Chromium, with its own key, mouse and touch input, and hurried its frames to reach
+later days. No real phone, graphics card or screen reader was tried. The hillside is the first unless
+others are named.
+
+No proved rule failed, and these went right:
+
+- Tapping out the chart's safest molt on ten other hillsides, from 2 to 999,998. Each ended just as the
+  chart had said. For all 160 hawks, the figures and the story agreed with README.md's table of spots,
+  worked out afresh from the dots in the picture.
+- Playing by keyboard alone, Enter that repeats as play stops, two fingers, a finger that slides off,
+  turning the phone during a hold, a frozen tab, and the browser's font at 24 pixels.
+- The welcome and the molt button in 32 windows, from 320 by 568 to 2560 by 1300. In none of them does a
+  late click on "Go on" land on one of the ending's buttons.
+- 700 random keys, clicks and resizes, with no error and no patch lost. A hundred changes of hillside
+  took at most 0.3 seconds each, and added about a megabyte to the page's heap.
+
+### Bugs, worst first
+
+1. **If the browser restarts its graphics, the hillside and the hawks' views are gone for the rest of the
+   autumn.** A browser may do that when a driver is reset or memory runs short.
+   - *Input:* start Chromium with `--enable-gpu --use-angle=swiftshader --enable-unsafe-swiftshader
+     --ignore-gpu-blocklist --enable-gpu-rasterization`, so that its graphics process draws the canvas.
+     Begin and pause. Send the DevTools command `Browser.crashGpuProcess`, wait eight seconds, and resume.
+   - *Right:* the pictures come back, since the browser does give the canvas back, and says so with
+     `contextrestored`. The brief promises the hillside and each hawk's view.
+   - *Seen:* the hill and the shelters are missing. The lower part of the canvas is black, and the hare
+     and the snowflakes leave trails across it. Hawks go on judging her, but their views are plain gray
+     discs, from the diary too. "Start over" doesn't mend the hill. A reload or "Another hillside" does,
+     but either loses the autumn.
+2. **In a high-contrast theme, the meter can't be seen, so nothing shows a slipped tap.**
+   - *Input:* emulate `forced-colors: active`, which Windows' contrast themes set. Begin, and tap five
+     times quickly. Then press T.
+   - *Right:* "The meter marks the patches that are waiting to turn, distinct from white, brown and the
+     aim", as the ticket says.
+   - *Seen:* in both a dark and a light theme, the meter is just six words under an empty space. The number
+     that are waiting isn't shown anywhere else. In the dark one I also opened the trial, whose strips are
+     invisible, though it still says "Each strip runs from the least snow to the most."
+3. **On a small phone on its side, a diary entry opens with no hare in sight.**
+   - *Input:* at 568 by 320, with touch, begin, let the first hawk pass, and touch its entry in the diary.
+   - *Right:* it shows that hawk's view, which is what an entry is opened for. The page is meant to fit
+     this window.
+   - *Seen:* it's scrolled to the bottom, by 313 pixels, and only the picture's lower rim shows. The picture
+     is 391 pixels tall in a dialog of 290, so it can't be seen whole at any scroll position.
+4. **On many phones on their side, a hawk's view is cut off, and "Go on" is out of sight.**
+   - *Input:* at 667 by 375, with touch, begin and wait 17 seconds.
+   - *Right:* the view fits over the hill, as it does at both 568 by 320 and 844 by 390. It's there for
+     only three to four and a half seconds, which leaves little time to scroll it.
+   - *Seen:* only the top edge of "Go on" shows, until the view is scrolled. For the hawk that catches her,
+     the button is also hidden at 640 by 360, 740 by 360 and 800 by 360. At 667 by 331 and 844 by 340,
+     the story is cut off in mid-sentence too.
+5. **On a small upright phone, pausing to study a hawk's view covers it.**
+   - *Input:* at 320 by 568, with touch, begin and hold for two and a half seconds. When the first hawk's
+     view comes, touch Pause.
+   - *Right:* the view stays readable, as it does on a laptop.
+   - *Seen:* the pause card lies over the verdict, and over her head and the six patches that stood out.
+     At 360 by 640 it covers her ears and half of the verdict. The diary still has the whole view.
+
+### For the owner to decide
+
+- **On an upright phone, opening a diary entry during play loses your place.** At 390 by 664, the page
+  jumps from the diary to its top, 615 pixels up, and is still there when the entry is closed. That does
+  bring "Resume" into sight.
+- **The letter keys depend on the keyboard's layout.** With the event that a Russian layout sends for the
+  P key, play didn't pause.

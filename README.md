@@ -12,14 +12,6 @@ spreads white fur from her ears and feet toward her back, and no patch can turn 
 
 It's written in Stet, whose pages are experimental. It has been tried only in Chromium.
 
-## A question for the owner
-
-**Should a tap be taken back once its patch has turned white?** The ticket gives every tap two seconds,
-but the brief says that the number of white patches never falls, and the brief is kept. So a tap can be
-taken back only while its patch is still waiting. That's 0.4 seconds for a tap by itself, and less with
-Faster or on part-grown fur. Only a tap that waits behind others gets the whole two seconds. To give
-them to every tap, either a patch would have to turn brown again, or taps would have to wait to grow.
-
 ## How to play
 
 - Hold **Hold to molt**, or Space. A tap turns one patch, and quick taps wait their turn. All 40
@@ -43,6 +35,9 @@ your best autumn on each.
 
 - An autumn that's under way isn't saved. A reload, the browser's Back and "Start over" each lose
   it, diary and all, and the page doesn't ask first.
+- A tap can't be taken back once its patch has turned, since no patch turns brown again. A tap by
+  itself turns in 0.4 seconds, and sooner with Faster or on part-grown fur, so only one that waits
+  behind others gets the whole two seconds.
 - A press that outlasts a patch is a hold at either speed. Faster quickens the molt too, so a patch
   then takes 0.16 seconds in place of 0.4. The help warns of that.
 - A screen reader's click that comes more than a tenth of a second after its press is a second tap.

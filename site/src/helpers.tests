@@ -1,11 +1,22 @@
 import random
-import test_tabs { BoundingBox, BrowserTab, css, open_tab, wait }
+import test_tabs { BoundingBox, BrowserTab, css, open_blank_tab, open_tab, wait }
 
 // Opens the first hillside and begins. At four frames a second, each frame is exactly five ticks.
 pub fn begun() -> BrowserTab {
   tab = open_tab("/")
   tab.set_frame_rate(4)
   tab.click("Begin the autumn")
+  tab
+}
+
+// The same, on a touch screen of this size.
+pub fn begun_on_phone(width: Int, height: Int) -> BrowserTab {
+  tab = open_blank_tab()
+  tab.add_touch_screen()
+  tab.resize(width, height)
+  tab.visit("/")
+  tab.set_frame_rate(4)
+  tab.tap("Begin the autumn")
   tab
 }
 
@@ -115,6 +126,17 @@ pub fn holds(outer: BoundingBox, inner: BoundingBox) -> Bool {
     and inner.x + inner.width <= outer.x + outer.width
     and outer.y <= inner.y
     and inner.y + inner.height <= outer.y + outer.height
+}
+
+pub fn middle_of(box: BoundingBox) -> (F64, F64) {
+  (box.x + box.width / 2.0, box.y + box.height / 2.0)
+}
+
+// Touches whatever is at this point of the window, without scrolling to it.
+pub fn touch_at(tab: BrowserTab, point: (F64, F64)) {
+  game = tab.bounding_box(css(".game"))
+  tab.finger_down(css(".game"), point.0 - game.x, point.1 - game.y)
+  tab.finger_up()
 }
 
 pub type Shade = white | brown | marked | other

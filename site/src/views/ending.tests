@@ -1,5 +1,5 @@
-import test_tabs { BrowserTab, css, wait }
-import ../helpers { begun, molt_for, text_of, white_count }
+import test_tabs { BrowserTab, becomes_true, css, wait }
+import ../helpers { begun, begun_on_phone, middle_of, molt_for, text_of, touch_at, white_count }
 
 with test_tabs
 
@@ -52,4 +52,26 @@ test "a hare who molts in two stages sees the winter in, and the chart shows how
   expect text_of(tab, "#best") == "Your best here: unseen by 13 hawks, with 0 narrow escapes."
   tab.click("Another hillside")
   expect tab.count(css("#best")) == 0
+}
+
+test "the ending stays while the player taps on, and then one touch leaves it" {
+  set_time_limit(240s)
+  (width, height) = each((390, 664), (320, 568), (375, 667), (768, 1024))
+  (apart, way_out) = each((400ms, "Try this autumn again"), (1s, "Another hillside"))
+  tab = begun_on_phone(width, height)
+  thumb = middle_of(tab.bounding_box("Hold to molt"))
+  wait(165s)
+  expect becomes_true(15s, () => text_of(tab, ".hawk-view h2") == "Caught")
+  for _ in 0..10000 / apart.ms() {
+    touch_at(tab, thumb)
+    wait(apart)
+  }
+
+  expect text_of(tab, "#headline") == "Caught on 19 November" and tab.address() == "/"
+  expect tab.count(css(".diary li")) == 13
+
+  wait(2s)
+  touch_at(tab, middle_of(tab.bounding_box(way_out)))
+  expect tab.is_visible("Begin the autumn") and text_of(tab, "#date") == "1 November, morning"
+  expect (tab.address() == "/") == (way_out == "Try this autumn again")
 }

@@ -128,6 +128,13 @@ pub fn holds(outer: BoundingBox, inner: BoundingBox) -> Bool {
     and inner.y + inner.height <= outer.y + outer.height
 }
 
+// Scrolls the page, and not a box inside it, to this many pixels from its top or else to its foot.
+pub fn scroll_page_to(tab: BrowserTab, down: F64) {
+  tab.scroll_by(css(".molt"), 0.0, down - scrolled(tab))
+}
+
+pub fn scrolled(tab: BrowserTab) -> F64 { -tab.bounding_box(css("html")).y }
+
 pub fn middle_of(box: BoundingBox) -> (F64, F64) {
   (box.x + box.width / 2.0, box.y + box.height / 2.0)
 }

@@ -1,5 +1,8 @@
-import test_tabs { BrowserTab, becomes_true, css, wait }
-import ../helpers { begun, begun_on_phone, middle_of, molt_for, text_of, touch_at, white_count }
+import test_tabs { BoundingBox, BrowserTab, becomes_true, css, wait }
+import ../helpers {
+  begun, begun_on_phone, middle_of, molt_for, scroll_page_to, text_of, touch_at, white_count,
+  window_sizes,
+}
 
 with test_tabs
 
@@ -74,4 +77,53 @@ test "the ending stays while the player taps on, and then one touch leaves it" {
   touch_at(tab, middle_of(tab.bounding_box(way_out)))
   expect tab.is_visible("Begin the autumn") and text_of(tab, "#date") == "1 November, morning"
   expect (tab.address() == "/") == (way_out == "Try this autumn again")
+}
+
+// Where the molt button is in each window, with the page at its top and at its foot.
+fn places_of_molt_button(tab: BrowserTab) -> List<(Text, BoundingBox)> {
+  var places = List<(Text, BoundingBox)>()
+  for (width, height) in window_sizes() {
+    tab.resize(width, height)
+    for down in [0.0, 9999.0] {
+      scroll_page_to(tab, down)
+      (bar, box) = (tab.bounding_box(css(".molt")), tab.bounding_box(css("#hold")))
+      places.push(("{width} by {height}, {down} down", box))
+
+      // This fails if anything lies over the button.
+      (x, y) = middle_of(box)
+      tab.point_at(css(".molt"), x - bar.x, y - bar.y)
+    }
+  }
+
+  places
+}
+
+// A page scrolls by whole pixels, so what's at its foot may be part of a pixel off.
+fn is_same_place(a: BoundingBox, b: BoundingBox) -> Bool {
+  [a.x - b.x, a.y - b.y, a.width - b.width, a.height - b.height].all(gap => gap.abs() < 1.0)
+}
+
+test "however an autumn ends, the molt button is still where it was, in any window" {
+  set_time_limit(240s)
+  tab = begun_on_phone(390, 664)
+  during_play = places_of_molt_button(tab)
+  endings = [(1, 0s, "Caught on 8 November"), (999_999, 18s, "She saw the winter in, just")]
+  for (hill, molts_after, headline) in endings {
+    tab.resize(390, 664)
+    tab.visit("/?hill={hill}")
+    tab.set_frame_rate(4)
+    tab.tap("Begin the autumn")
+    tab.press("f")
+    wait(molts_after)
+    tab.key_down("space")
+    expect becomes_true(150s, () => tab.count(css(".ending")) == 1)
+    tab.key_up("space")
+    expect text_of(tab, "#headline") == headline
+    var moved = List<Text>()
+    for i, (window, box) in places_of_molt_button(tab) {
+      if not is_same_place(box, during_play[i].1) { moved.push(window) }
+    }
+
+    expect moved == []
+  }
 }

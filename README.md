@@ -109,7 +109,8 @@ things take in real seconds, and what the page shows.** REVIEWS.md lists cases w
    goes by after that. Only the fourth dive catches her, and neither the ending nor a score comes early.
    A score counts her escapes and the hawks that never saw her, and there's none if she was caught. It
    replaces only a worse one for the same hillside.
-   *Only tested:* that the ending does come, and that the browser then saves that score.
+   *Only tested:* that the ending does come, that the browser then saves that score, and that a press
+   that's meant for the molt button never leaves the ending.
 10. **The trial is honest.** If she has a cell's coat when a hawk comes at that place and time, the
     number of patches that stand out is within the cell's range.
     *Proved:* that holds in every season, however play goes on. A cell's range of snow is the forecast's,
@@ -235,6 +236,9 @@ The ticket left these open:
 - The trial doesn't open during the view of the hawk that caught her, since the autumn has ended. An
   aim that she never reached is gone at the ending. Clearing an aim leaves the trial open, and
   changing hillside closes it.
+- The molt button stays where it was at the ending, and does nothing. So a late press lands on it, at
+  any pace, and the ending's own buttons work at once. On an upright phone the page scrolls to bring
+  those above it.
 - Once she's all white, the days go faster by themselves.
 - The best autumn is the one with the fewest escapes, and then the most hawks that never saw her.
 

@@ -51,7 +51,7 @@ button:not(.primary, .ghost, .plain, .link):hover { background: #44516a; }
   grid-area: stage;
   position: relative;
   container-type: size;
-  overflow: hidden;
+  overflow: clip;
   border-radius: var(--radius);
 }
 

@@ -24,6 +24,18 @@ dd { margin: 0; color: var(--tone); font: 600 1.9rem/1.1 var(--font-heading); }
 .row { justify-content: center; }
 
 @media (max-width: 60rem) and (orientation: portrait) {
-  .veil { position: static; grid-template-columns: minmax(0, 1fr); padding: 0; }
+  .veil { position: static; grid-template-columns: minmax(0, 1fr); padding: 0; overflow: visible; }
   .ending { width: 100%; padding: 1rem 0.6rem; border-radius: 0; background: var(--panel); }
+
+  /* As the ending takes the focus, the page scrolls far enough for it to clear the molt bar. */
+  .ending { scroll-margin-bottom: 9rem; }
+}
+
+/* On a small phone it closes up, to fit above that bar. */
+@media (max-height: 40rem) and (orientation: portrait) {
+  .ending { gap: 0.4rem; padding-block: 0.5rem; }
+}
+
+@media (max-width: 23rem) {
+  .row button { padding-inline: 0.5rem; font-size: 0.82rem; }
 }

@@ -1,6 +1,6 @@
 import test_tabs { BoundingBox, BrowserTab, becomes_true, css, wait }
 import ../helpers {
-  begun, begun_on_phone, middle_of, molt_for, scroll_page_to, text_of, touch_at, white_count,
+  begun, begun_on_phone, holds, middle_of, molt_for, scroll_page_to, text_of, touch_at, white_count,
   window_sizes,
 }
 
@@ -104,21 +104,27 @@ fn is_same_place(a: BoundingBox, b: BoundingBox) -> Bool {
 }
 
 test "however an autumn ends, the molt button is still where it was, in any window" {
-  set_time_limit(240s)
+  set_time_limit(360s)
   tab = begun_on_phone(390, 664)
   during_play = places_of_molt_button(tab)
-  endings = [(1, 0s, "Caught on 8 November"), (999_999, 18s, "She saw the winter in, just")]
-  for (hill, molts_after, headline) in endings {
-    tab.resize(390, 664)
-    tab.visit("/?hill={hill}")
+
+  // She turns white at once, or else when she has no escapes left.
+  for (escapes, headline) in [("3", "Caught on 8 November"), ("0", "She saw the winter in, just")] {
+    tab.resize(320, 568)
+    tab.reload()
     tab.set_frame_rate(4)
     tab.tap("Begin the autumn")
     tab.press("f")
-    wait(molts_after)
+    expect becomes_true(150s, () => text_of(tab, "#escapes") == "{escapes} escapes left")
     tab.key_down("space")
     expect becomes_true(150s, () => tab.count(css(".ending")) == 1)
     tab.key_up("space")
     expect text_of(tab, "#headline") == headline
+
+    // Even on the smallest phone, it comes with its headline and its buttons clear of the molt bar.
+    clear = BoundingBox { x: 0.0, y: 0.0, width: 320.0, height: tab.bounding_box(css(".molt")).y }
+    expect tab.bounding_boxes(css(".ending :is(h2, button)")).all(box => holds(clear, box))
+
     var moved = List<Text>()
     for i, (window, box) in places_of_molt_button(tab) {
       if not is_same_place(box, during_play[i].1) { moved.push(window) }

@@ -98,7 +98,7 @@ kbd {
     box-shadow: 0 -4px 16px #0008;
   }
 
-  .molt.idle { position: static; }
+  .molt.unbegun { position: static; }
   .molt :global(canvas) { width: 4.2rem; }
   .meter { gap: 3px; font-size: 0.7rem; }
   .meter i { height: 0.6rem; }

@@ -9,7 +9,8 @@ import ./trial
 pub view MoltBar() {
   live coat = play.autumn.coat
 
-  <section class="molt" class.idle={play.phase is :ready | :over} aria-label="Her coat">
+  // The bar keeps its place at the ending, where it takes the presses that come too late.
+  <section class="molt" class.unbegun={play.phase == :ready} aria-label="Her coat">
     <Portrait coat={@coat} id="portrait" aria-hidden="true"/>
     <p class="count">
       <strong id="white-count">"{@coat.white_count()} of {patch_count}"</strong>

@@ -47,17 +47,29 @@ function addSteps() {
   })
 }
 
+// Gives `work` a function that opens a tab whose page has those steps.
+export function withSteps(work, { flags, prelude = "" } = {}) {
+  return withChromium(`(${addSteps})(); ${prelude}`, work, flags)
+}
+
+// Prints how a case went. Its faults are in words.
+export function report(title, faults) {
+  console.log(faults.length == 0 ? `ok: ${title}` : `FAILED, with ${faults.join(", ")}: ${title}`)
+  if (faults.length > 0) process.exitCode = 1
+}
+
 // Each case has a title, the white patches that she should have three seconds after its steps, and
 // those steps. They run in the page, in a new autumn, and are given the rest of the case's items.
 export async function runCases(cases) {
-  await withChromium(`(${addSteps})()`, async runInNewTab => {
+  await withSteps(async openTab => {
     for (const [title, expected, steps, ...items] of cases) {
       const play = `() => (${steps})(...${JSON.stringify(items)})`
-      const count = await runInNewTab(
+      const tab = await openTab()
+      const count = await tab.run(
         `load().then(begin).then(${play}).then(() => wait(3000)).then(whiteCount)`,
       )
-      console.log(count == expected ? `ok: ${title}` : `FAILED, with ${count} white: ${title}`)
-      if (count != expected) process.exitCode = 1
+      await tab.close()
+      report(title, count == expected ? [] : [`${count} white`])
     }
   })
 }

@@ -21,13 +21,13 @@ function serveSite() {
   }).listen(0, "127.0.0.1")
 }
 
-function startChromium(profile) {
+function startChromium(profile, moreFlags) {
   const names = [process.env.CHROME_PATH, "chromium", "chromium-browser", "google-chrome"]
   const program = names.find(name => name && spawnSync(name, ["--version"]).status == 0)
   if (!program) throw new Error("Chromium isn't on the PATH")
 
   const flags = ["--headless", "--remote-debugging-pipe", "--mute-audio", "--window-size=844,530"]
-  flags.push("--disable-background-networking", `--user-data-dir=${profile}`)
+  flags.push("--disable-background-networking", `--user-data-dir=${profile}`, ...moreFlags)
   // Chromium can't start its own sandbox as root.
   if (process.getuid() == 0) flags.push("--no-sandbox")
   return spawn(program, flags, { stdio: ["ignore", "ignore", "ignore", "pipe", "pipe"] })
@@ -49,30 +49,39 @@ function connect(chromium) {
   })
 }
 
-// Gives `work` a function that runs some JavaScript in a new tab and returns its value. `prelude`
-// runs in each tab before the page does.
-export async function withChromium(prelude, work) {
+// Gives `work` a function that opens the site in a new tab. `prelude` runs in each tab before the page
+// does. A tab can `run` some JavaScript and return its value, or `send` a command of the protocol.
+export async function withChromium(prelude, work, flags = []) {
   const profile = mkdtempSync(join(tmpdir(), "chromium-"))
-  const server = serveSite(), chromium = startChromium(profile), send = connect(chromium)
+  const server = serveSite(), chromium = startChromium(profile, flags), send = connect(chromium)
   const ended = once(chromium, "exit")
   await once(server, "listening")
   const url = `http://127.0.0.1:${server.address().port}/`
 
-  async function runInNewTab(expression) {
+  async function openTab() {
     const { targetId } = await send("Target.createTarget", { url: "about:blank" })
     const { sessionId } = await send("Target.attachToTarget", { targetId, flatten: true })
     await send("Page.enable", {}, sessionId)
     await send("Page.addScriptToEvaluateOnNewDocument", { source: prelude }, sessionId)
     await send("Page.navigate", { url }, sessionId)
-    const options = { expression, awaitPromise: true, returnByValue: true }
-    const { result, exceptionDetails } = await send("Runtime.evaluate", options, sessionId)
-    await send("Target.closeTarget", { targetId })
-    if (exceptionDetails) throw new Error(exceptionDetails.exception.description)
-    return result.value
+    return {
+      async run(expression) {
+        const options = { expression, awaitPromise: true, returnByValue: true }
+        const { result, exceptionDetails } = await send("Runtime.evaluate", options, sessionId)
+        if (exceptionDetails) throw new Error(exceptionDetails.exception.description)
+        return result.value
+      },
+      send: (method, params) => send(method, params, sessionId),
+      resize(width, height) {
+        const size = { width, height, deviceScaleFactor: 1, mobile: false }
+        return this.send("Emulation.setDeviceMetricsOverride", size)
+      },
+      close: () => send("Target.closeTarget", { targetId }),
+    }
   }
 
   try {
-    await work(runInNewTab)
+    await work(openTab)
   } finally {
     send("Browser.close")
     await ended

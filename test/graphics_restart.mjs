@@ -1,0 +1,56 @@
+#!/usr/bin/env node
+// A browser wipes every canvas when it restarts its graphics. A page test can't make it do that.
+import { report } from "./support/cases.mjs"
+import { changed, withPictures } from "./support/pictures.mjs"
+
+// These have the graphics process draw the canvases, on a GPU that's in software.
+const flags = [
+  "--enable-gpu", "--use-angle=swiftshader", "--enable-unsafe-swiftshader", "--ignore-gpu-blocklist",
+  "--enable-gpu-rasterization",
+]
+
+// Each of these runs in the page, and goes on from the one before.
+const stops = {
+  "the pause": () => pause(),
+  "a diary entry": () => press(".diary li button"),
+  "the trial": async () => { await press("dialog button"); await press("#try") },
+  "play": async () => { await press("dialog footer button"); await begin() },
+  "the next hawk": async () => { while (!showsHawk()) await wait(250) },
+}
+
+async function restartGraphics(tab) {
+  await tab.run(`window.restored = Promise.all([...document.querySelectorAll("canvas")].map(canvas => {
+    return new Promise(resolve => canvas.addEventListener("contextrestored", resolve))
+  })); 0`)
+  await tab.send("Browser.crashGpuProcess")
+  await tab.run(`new Promise((resolve, reject) => {
+    restored.then(resolve)
+    setTimeout(() => reject(new Error("the graphics didn't restart")), 30000)
+  })`)
+}
+
+// Gives the pictures and the words at each stop.
+async function play(restartsAt) {
+  const seen = {}
+  await withPictures(async openTab => {
+    const tab = await openTab()
+    await tab.resize(568, 320)  // A small window is quicker to paint, until the first hawk has passed.
+    await tab.run("load().then(begin).then(() => wait(20000))")
+    await tab.resize(1280, 800)
+    for (const [stop, steps] of Object.entries(stops)) {
+      await tab.run(`(${steps})()`)
+      if (restartsAt.includes(stop)) await restartGraphics(tab)
+      seen[stop] = await tab.run("wait(750).then(() => [pictures(), document.body.innerText])")
+    }
+  }, flags)
+  return seen
+}
+
+// After a third restart, Chromium would stop using the GPU.
+const usual = await play([])
+for (const restartsAt of [["the pause", "the trial"], ["a diary entry", "play"]]) {
+  for (const [stop, [pictures, words]] of Object.entries(await play(restartsAt))) {
+    const faults = changed(usual[stop][0], pictures).concat(words == usual[stop][1] ? [] : ["other words"])
+    report(`${stop} is as usual, with restarts during ${restartsAt.join(" and ")}`, faults)
+  }
+}

@@ -6,7 +6,7 @@ spreads white fur from her ears and feet toward her back, and no patch can turn 
 
     stet run --watch    # serves it at http://127.0.0.1:8080
     stet test           # checks the code and runs its tests, many of them in Chromium
-    stet test --scripts # also tries odd clicks, keys and audio on the built page, which needs node
+    stet test --scripts # also tries odd clicks, keys, audio and graphics on the built page, which needs node
     stet prove          # proves the claims
     stet release        # writes the site to site/dist
 
@@ -157,6 +157,9 @@ things take in real seconds, and what the page shows.** REVIEWS.md lists cases w
   windows from 320 by 568 up, either way round. The meter's colors have only been looked at.
   test/no_sound.mjs checks that notes start only when the sound is on, and that play goes on without
   audio. No test listens to them.
+- test/graphics_restart.mjs crashes Chromium's graphics process, on a GPU that's in software, and
+  test/wiped_canvases.mjs wipes the canvases one by one and together, on every screen. Both check that
+  each picture comes back by itself. No real graphics card has been tried.
 - The claims about a game cover its methods. Only play.stet can change the page's game, and it can't
   make a second one. But no claim would stop it from keeping a copy and putting that back later.
   A page test counts her patches after pauses, the help and the other interruptions.

@@ -47,9 +47,10 @@ async function play(restartsAt) {
 }
 
 // After a third restart, Chromium would stop using the GPU.
-const usual = await play([])
-for (const restartsAt of [["the pause", "the trial"], ["a diary entry", "play"]]) {
-  for (const [stop, [pictures, words]] of Object.entries(await play(restartsAt))) {
+const plans = [["the pause", "the trial"], ["a diary entry", "play"]]
+const [usual, ...restarted] = await Promise.all([[], ...plans].map(play))
+for (const [i, restartsAt] of plans.entries()) {
+  for (const [stop, [pictures, words]] of Object.entries(restarted[i])) {
     const faults = changed(usual[stop][0], pictures).concat(words == usual[stop][1] ? [] : ["other words"])
     report(`${stop} is as usual, with restarts during ${restartsAt.join(" and ")}`, faults)
   }

@@ -1,5 +1,6 @@
 // The autumn that's being played, and the clock that moves it on.
 import browser
+import ./art/picture
 import ./art/scene { Scenery }
 import ./hills
 import ./rules/autumn { Pass }
@@ -26,7 +27,8 @@ pub live aim = @game.aim
 var frame_time: Millis = 0
 pub live can_take_back = @game.can_take_back(@frame_time)
 
-pub var scenery = Scenery(@autumn.season)
+// This is made anew when a canvas has been wiped, so whatever is painted from it has to follow it.
+pub var scenery: Scenery? = none
 pub var is_hurrying = false
 
 // How far the clock has got toward the next tick.
@@ -84,8 +86,14 @@ pub fn start_over() {
 task follow_address {
   restart on hills.seed
 
-  if hills.seed == @autumn.season.seed { return }
-  start_over()
+  if hills.seed != @autumn.season.seed { start_over() }
+}
+
+task paint_scenery {
+  restart on @autumn.season.seed, picture.wipes
+
+  // Dozens of canvases come back at once, and one new scenery does for them all.
+  if picture.wipes > 0 { _ = await Window.next_frame() }
   @scenery = Scenery(@autumn.season)
 }
 

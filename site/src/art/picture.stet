@@ -4,11 +4,18 @@ import browser
 import ./point { Point }
 import ./sketch { Pen }
 
+// A browser may wipe any canvas, as when it restarts its graphics, and then give it back blank.
+// This counts the times that it has, for pictures and for the canvases on the page.
+pub var wipes = 0
+
+task count_wipes_on_page { document.on_contextrestored(_ => @wipes += 1, capture: true) }
+
 pub type Picture { canvas: HTMLCanvasElement, corner: Point, size: Point, sharpness: F64 }
 
 // Keeps what `paint` draws in the box at `corner`, with `sharpness` pixels to a unit.
 pub fn Picture.new(corner: Point, size: Point, sharpness: F64, paint: fn(Pen)) -> Picture {
   canvas = document.create_element("canvas")
+  canvas.on_contextrestored(_ => @wipes += 1)
   canvas.width = size.x * sharpness
   canvas.height = size.y * sharpness
   if canvas.get_context("2d") is some(pen) {

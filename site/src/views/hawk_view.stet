@@ -9,22 +9,26 @@ import ../rules/calendar { end_of, rests_per_day }
 import ../rules/diary { entry_for }
 import ../rules/hawk { glare_for_chase, glare_for_second_look }
 
-fn paint(canvas: HTMLCanvasElement, pass: Pass) {
-  pen = canvas.get_context("2d") else return
-  hillside = play.autumn.season.hillside
-  depth = play.autumn.season.weather.depth_at(end_of(pass.rest))
-  picture = Closeup {
-    sight: pass.sight,
-    stop: pass.rest % rests_per_day,
-    snow: land.snow_shape(hillside, depth),
-    snowiness: snowiness_at(hillside, pass.sight.place, depth),
-  }
-
-  picture.draw_for_hawk(pen, play.scenery)
-}
-
 pub view HawkView(pass: Pass, children: view()) {
+  var canvas: HTMLCanvasElement? = none
   live entry = entry_for(pass, play.autumn.was_caught_in(pass))
+
+  task paint {
+    restart on @canvas, pass, play.scenery
+
+    pen = @canvas?.get_context("2d") else return
+    scenery = play.scenery else return
+    hillside = play.autumn.season.hillside
+    depth = play.autumn.season.weather.depth_at(end_of(pass.rest))
+    picture = Closeup {
+      sight: pass.sight,
+      stop: pass.rest % rests_per_day,
+      snow: land.snow_shape(hillside, depth),
+      snowiness: snowiness_at(hillside, pass.sight.place, depth),
+    }
+
+    picture.draw_for_hawk(pen, scenery)
+  }
 
   <div class="hawk-view outcome-{@entry.outcome.name}">
     <figure>
@@ -34,7 +38,7 @@ pub view HawkView(pass: Pass, children: view()) {
         height="720"
         role="img"
         aria-label="The hare {pass.sight.place.shelter.place}, as the hawk saw her"
-        on.mount={paint(element, pass)}
+        on.mount={@canvas = element}
       ></canvas>
       <figcaption>"The ring of dots is the ground that the hawk compares her with."</figcaption>
     </figure>

@@ -49,13 +49,14 @@ view Thumbnail(prospect: Prospect) {
   var canvas: HTMLCanvasElement? = none
 
   task paint {
-    restart on @canvas, prospect.sight, stage.snow
+    restart on @canvas, prospect.sight, stage.snow, play.scenery
 
     pen = @canvas?.get_context("2d") else return
+    scenery = play.scenery else return
     (sight, depth) = (prospect.sight, play.autumn.snow_depth())
     snowiness = snowiness_at(play.autumn.season.hillside, sight.place, depth)
     picture = Closeup { sight, stop: prospect.stop, snow: stage.snow, snowiness }
-    picture.draw(pen, play.scenery, 176.0)
+    picture.draw(pen, scenery, 176.0)
   }
 
   <canvas width="140" height="140" aria-hidden="true" on.mount={@canvas = element}></canvas>

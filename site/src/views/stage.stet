@@ -34,6 +34,7 @@ fn animate(canvas: HTMLCanvasElement) {
   pen = canvas.get_context("2d", alpha: false) else return
   loop {
     frame_time = await Window.next_frame()
+    scenery = play.scenery else continue
 
     // For someone who asks for less motion, the clouds and the snowflakes hang still.
     seconds = if Window.matches_media("(prefers-reduced-motion: reduce)") {
@@ -44,7 +45,7 @@ fn animate(canvas: HTMLCanvasElement) {
 
     top = fit(canvas, pen)
     now = F64(play.autumn.tick) + play.part_tick
-    play.scenery.draw(pen, play.autumn, Frame { now, seconds, top, snow: @snow })
+    scenery.draw(pen, play.autumn, Frame { now, seconds, top, snow: @snow })
   }
 }
 

@@ -1,5 +1,8 @@
-import test_tabs { becomes_true, css, open_tab, wait }
-import ../helpers { begun, holds, molt_for, shade_at, text_of, white_count }
+import test_tabs { BoundingBox, BrowserTab, becomes_true, css, open_tab, wait }
+import ../helpers {
+  begun, begun_on_phone, come_up, go_down, holds, molt_for, scroll_page_to, scrolled, shade_at,
+  shows_hawk, text_of, white_count,
+}
 import ../rules/coat { Coat }
 import ../rules/season { Season }
 
@@ -34,6 +37,49 @@ test "a hawk's view says what its ring of dots is, and has room to on any screen
     expect tab.is_visible("The ring of dots is the ground that the hawk compares her with.")
     expect holds(tab.bounding_box(css("#hill")), tab.bounding_box(css(".hawk-view")))
   }
+}
+
+// Names what can't be seen whole, of the hawk's picture, its verdict and the molt button.
+fn out_of_sight(tab: BrowserTab, width: Int, height: Int) -> List<Text> {
+  screen = BoundingBox { x: 0.0, y: 0.0, width: F64(width), height: F64(height) }
+  veil = tab.bounding_box(css(".veil"))
+  covers = tab.bounding_boxes(css(".molt, .notice"))
+  var found = List<Text>()
+  for part in ["canvas", "h2"] {
+    box = tab.bounding_box(css(".hawk-view {part}"))
+    if holds(screen, box) and holds(veil, box) and not covers.any(cover => cover.overlaps(box)) {
+      // This fails if anything else lies over it.
+      tab.point_at(css(".hawk-view {part}"), box.width / 2.0, box.height / 2.0)
+    } else {
+      found.push(part)
+    }
+  }
+
+  button = tab.bounding_box(css("#hold"))
+  if not holds(screen, button) or button.overlaps(veil) { found.push("the molt button") }
+  found
+}
+
+test "a hawk's view is seen from the foot of the page, which stays where it was" {
+  set_time_limit(120s)
+  (holds_button, white_in_view, white_after) = each((false, 0, 0), (true, 3, 8))
+  tab = begun_on_phone(320, 568)
+  scroll_page_to(tab, 9999.0)
+  place = scrolled(tab)
+  wait(15s)
+  tab.set_frame_rate(20)
+  wait(600ms)  // Play began with the first frame, so this makes about 15.4 seconds of it.
+  if holds_button { go_down(tab, :finger) }
+  wait(1600ms)
+  expect text_of(tab, ".hawk-view h2") == "Unseen" and white_count(tab) == white_in_view
+  expect out_of_sight(tab, 320, 568) == []
+
+  while shows_hawk(tab) { wait(50ms) }
+  expect place > 200.0 and scrolled(tab) == place
+  wait(2s)
+  if holds_button { come_up(tab, :finger) }
+  wait(1s)
+  expect white_count(tab) == white_after
 }
 
 test "time and the molt stand still during a hawk's view, and then go on" {

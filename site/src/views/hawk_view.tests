@@ -1,7 +1,8 @@
+import random
 import test_tabs { BoundingBox, BrowserTab, becomes_true, css, open_tab, wait }
 import ../helpers {
   begun, begun_on_phone, come_up, go_down, holds, molt_for, scroll_page_to, scrolled, shade_at,
-  shows_hawk, text_of, white_count,
+  shows_hawk, text_of, white_count, window_sizes,
 }
 import ../rules/coat { Coat }
 import ../rules/season { Season }
@@ -80,6 +81,52 @@ test "a hawk's view is seen from the foot of the page, which stays where it was"
   if holds_button { come_up(tab, :finger) }
   wait(1s)
   expect white_count(tab) == white_after
+}
+
+// A paused view lasts long enough to try them all, and has the pause card to keep clear of too.
+test "a hawk's picture and verdict are in sight in any window, wherever it's scrolled" {
+  set_time_limit(240s)
+  tab = begun_on_phone(390, 664)
+  tab.set_reduced_motion(true)
+  molt_for(tab, 9s)
+  wait(8500ms)
+  tab.press("p")
+  expect text_of(tab, ".hawk-view h2") == "A narrow escape"
+
+  var rng = random.new(1), found = List<Text>()
+  for (width, height) in window_sizes() + [(568, 568), (640, 360), (667, 375), (844, 340)] {
+    tab.resize(width, height)
+    for down in [0, rng.between(1, 400), 9999] {
+      scroll_page_to(tab, F64(down))
+      for part in out_of_sight(tab, width, height) {
+        found.push("{part} at {width} by {height}, {down} down")
+      }
+    }
+  }
+
+  expect found == []
+}
+
+test "every hawk of an autumn is seen wherever the player has scrolled, and leaves them there" {
+  set_time_limit(240s)
+  (width, height) = each((320, 568), (568, 320))
+  tab = begun_on_phone(width, height)
+  tab.set_reduced_motion(true)
+  tab.press("f")
+  var rng = random.new(1)
+  for hawk in 1..=13 {
+    scroll_page_to(tab, F64(rng.between(0, 900)))
+    place = scrolled(tab)
+    expect becomes_true(10s, () => shows_hawk(tab))
+    if hawk % 4 == 0 { tab.press("p") }
+    expect out_of_sight(tab, width, height) == []
+    if hawk % 4 == 0 { tab.tap("Resume") }
+    if hawk % 3 == 0 { tab.tap("Go on") }
+    expect becomes_true(5s, () => not shows_hawk(tab))
+
+    // The last one catches her, and the page goes to the ending.
+    if hawk < 13 { expect scrolled(tab) == place }
+  }
 }
 
 test "time and the molt stand still during a hawk's view, and then go on" {

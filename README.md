@@ -104,6 +104,8 @@ things take in real seconds, and what the page shows.** REVIEWS.md lists cases w
    Each one stops the clock, and the view is given that hawk's record. Its diary entry has its verdict
    and its figures. The daily round works out what a hawk would find where she is now, and judges her
    other places with the same coat and snow.
+   *Only tested:* that its picture and verdict are in sight, in any window and wherever the page is
+   scrolled, and that the view leaves the page where it was.
 9. **The fourth dive ends the autumn, and no earlier one does.**
    *Proved:* an autumn is over just when she has had four dives or the 24 days are up, and no tick
    goes by after that. Only the fourth dive catches her, and neither the ending nor a score comes early.
@@ -233,6 +235,8 @@ The ticket left these open:
 - She can't molt while a hawk's view is showing, since the clock is stopped, so the button doesn't
   say that she is. Taps that were waiting are grown afterward. A press that begins during the view
   counts only if it's still down when the view closes.
+- A hawk's view lies over the hill. If that has scrolled away, both come to the top of the window
+  until the view closes, and the page doesn't move. The pause card keeps below the picture.
 - Pausing, starting over or changing hillside drops the taps that are waiting. Opening the help, the
   trial or a diary entry pauses. So does leaving the window, opening the browser's menu or dragging
   some text, since the page can't hear a key come up then. A pause keeps the fur that has grown.

@@ -77,6 +77,10 @@ button:not(.primary, .ghost, .plain, .link):hover { background: #44516a; }
 .notice h2 { font-size: 1.5rem; line-height: 1.15; }
 .notice.paused { grid-auto-flow: column; align-items: center; gap: 1.25rem; padding: 0.7rem 1rem; }
 
+/* Over a hawk's view, the pause card keeps below the picture and the verdict, and "Go on" makes way. */
+.viewing .notice.paused { top: auto; bottom: 0.3rem; padding-block: 0.3rem; }
+.viewing:has(.paused) .veil button { align-self: end; }
+
 /* On a small hillside, the welcome closes up to keep its buttons in view. */
 @container game (max-width: 56rem) {
   .notice { top: 0.5rem; gap: 0.5rem; max-height: calc(100% - 1rem); padding: 0.7rem 0.8rem; }
@@ -89,12 +93,13 @@ button:not(.primary, .ghost, .plain, .link):hover { background: #44516a; }
 
 /* A veil lies over the whole hillside. */
 .veil {
+  --margin: clamp(0.6rem, 2vw, 1.75rem);
   position: absolute;
   inset: 0;
   display: grid;
   grid-template-columns: minmax(0, min(52rem, 165cqh));
   place-content: safe center;
-  padding: clamp(0.6rem, 2vw, 1.75rem);
+  padding: var(--margin);
   overflow: auto;
   background: #10141bdd;
 }
@@ -138,7 +143,8 @@ dialog.wide { width: min(50rem, 150dvh, 100% - 1.5rem); max-width: none; }
 @media (max-width: 60rem) and (orientation: portrait) {
   .game {
     container: none;
-    grid-template: "top" "stage" "side" 1fr "molt" / minmax(0, 1fr);
+    display: flex;
+    flex-direction: column;
     gap: 0.5rem;
     height: auto;
     min-height: 100dvh;
@@ -146,9 +152,20 @@ dialog.wide { width: min(50rem, 150dvh, 100% - 1.5rem); max-width: none; }
     padding: 0.3rem 0.5rem 0;
   }
 
-  .game > aside { gap: 0.5rem; }
+  .game > aside { flex: 1; gap: 0.5rem; }
   .stage { container-type: normal; }
+
+  /* A hawk's view comes to the player, so that the page needn't scroll to it. */
+  .stage.viewing { position: sticky; top: 0; z-index: 1; box-shadow: 0 0 0 0.5rem var(--night); }
+
   #hill { position: static; display: block; height: calc((100vw - 1rem) / 1.5); }
   .notice:not(.paused) { position: static; max-width: none; max-height: none; border-radius: 0; background: var(--panel); }
   .notice.paused { left: 0.5rem; gap: 0.6rem; max-width: none; padding: 0.6rem; }
+}
+
+/* A narrow hill has no room to spare, so there the pause card hangs below the view. */
+@media (max-width: 30rem) and (orientation: portrait) {
+  .stage.viewing { overflow: visible; }
+  .viewing :is(#hill, .veil) { border-radius: inherit; }
+  .viewing .notice.paused { top: 100%; bottom: auto; }
 }

@@ -76,7 +76,7 @@ fn let_go(event: KeyEvent) {
 view Page() {
   <main class="game dark" on.keydown={press(event)} on.keyup={let_go(event)}>
     <TopBar/>
-    <div class="stage">
+    <div class="stage" class.viewing={play.pass_on_show is not none}>
       <Hill/>
       if play.pass_on_show is some(pass) { <cards.Overhead pass={pass}/> }
       match play.phase {

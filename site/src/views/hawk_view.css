@@ -18,7 +18,12 @@ canvas {
 /* Over the hillside, the picture leaves room for its caption. */
 :global(.veil) canvas { max-width: calc(100cqh - 6.5rem); }
 
-.words { display: grid; justify-items: start; gap: 0.6rem; }
+.words { display: flex; flex-direction: column; align-items: start; gap: 0.6rem; }
+
+/* There, a story that's too long scrolls by itself, and doesn't push the picture out. */
+:global(.veil) .words { max-height: calc(100cqh - 2 * var(--margin)); }
+:global(.veil) .story { overflow-y: auto; }
+
 h2 { color: var(--tone); font-size: clamp(1.25rem, 2.8vw, 2.4rem); line-height: 1.05; }
 .story { font: italic 1.15rem/1.4 var(--font-heading); }
 

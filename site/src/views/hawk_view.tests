@@ -69,7 +69,7 @@ test "a hawk's view is seen from the foot of the page, which stays where it was"
   place = scrolled(tab)
   wait(15s)
   tab.set_frame_rate(20)
-  wait(600ms)  // Play began with the first frame, so this makes about 15.4 seconds of it.
+  wait(400ms)
   if holds_button { go_down(tab, :finger) }
   wait(1600ms)
   expect text_of(tab, ".hawk-view h2") == "Unseen" and white_count(tab) == white_in_view
@@ -97,6 +97,7 @@ test "a hawk's picture and verdict are in sight in any window, wherever it's scr
   for (width, height) in window_sizes() + [(568, 568), (640, 360), (667, 375), (844, 340)] {
     tab.resize(width, height)
     for down in [0, rng.between(1, 400), 9999] {
+      tab.scroll_by(css(".veil"), 0.0, F64(down))
       scroll_page_to(tab, F64(down))
       for part in out_of_sight(tab, width, height) {
         found.push("{part} at {width} by {height}, {down} down")
@@ -116,8 +117,15 @@ test "every hawk of an autumn is seen wherever the player has scrolled, and leav
   var rng = random.new(1)
   for hawk in 1..=13 {
     scroll_page_to(tab, F64(rng.between(0, 900)))
-    place = scrolled(tab)
-    expect becomes_true(10s, () => shows_hawk(tab))
+
+    // The daily round's words wrap as the snow changes, and the browser scrolls to make up for
+    // that.
+    var place = scrolled(tab)
+    while not shows_hawk(tab) {
+      place = scrolled(tab)
+      wait(250ms)
+    }
+
     if hawk % 4 == 0 { tab.press("p") }
     expect out_of_sight(tab, width, height) == []
     if hawk % 4 == 0 { tab.tap("Resume") }

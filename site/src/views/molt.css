@@ -90,6 +90,8 @@ kbd {
   .molt {
     position: sticky;
     bottom: 0;
+    z-index: 2;
+    order: 1;
     grid-template: "hare count count" auto "hare meter meter" auto "try back hold" auto / 4.2rem 3.4rem minmax(0, 1fr);
     gap: 0.2rem 0.5rem;
     margin: 0 -0.5rem;

@@ -29,3 +29,46 @@ await withSteps(async openTab => {
     report(title, count == expected ? [] : [`${count} white`])
   }
 })
+
+// Presses, lets go and moves at random. She should be molting just when the left button is down, and
+// went down by itself on the molt button. A step outlasts a tap's patch, and a run ends before a hawk.
+async function wander(tab, seed) {
+  const below = limit => (seed = seed * 48271 % 2147483647) % limit
+  const buttons = ["left", "right", "middle"], mouse = await mouseFor(tab), steps = []
+  let isOver = true, isHeld = false
+  while (steps.length < 28) {
+    const isIdle = !buttons.some(mouse.isDown)
+    const choices = isIdle ? (isOver ? ["left", "left", "left", ...buttons] : ["move"]) : [...buttons, "move"]
+    const choice = choices[below(choices.length)]
+    if (choice == "move") {
+      isOver = !isOver
+      steps.push(isOver ? "move on" : "move off")
+      await mouse.moveTo(isOver ? "#hold" : "#hill")
+    } else {
+      const way = mouse.isDown(choice) ? "up" : "down"
+      if (choice == "left") isHeld = isIdle
+      steps.push(`${way} ${choice}`)
+      await mouse[way](choice)
+    }
+
+    // A right click that's off the button may open the browser's menu, which pauses.
+    if (await tab.run(`wait(500).then(() => document.querySelector(".paused") != null)`)) {
+      isHeld = false
+      await tab.run("begin()")
+    }
+
+    const isMolting = await tab.run(`document.querySelector("#hold").matches(".held")`)
+    if (isMolting != isHeld) return [`${isMolting ? "a" : "no"} molt after "${steps.join(", ")}"`]
+  }
+
+  return []
+}
+
+await withSteps(async openTab => {
+  for (let run = 1; run <= 12; run++) {
+    const tab = await openTab()
+    await tab.run("load().then(begin)")
+    report(`she molts only while the left button holds her, in run ${run}`, await wander(tab, run * 7919))
+    await tab.close()
+  }
+})

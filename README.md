@@ -63,7 +63,7 @@ things take in real seconds, and what the page shows.** REVIEWS.md lists cases w
    a tick go by. Only the pause card, the ending and a change of hillside can start over. It's proved that
    Space is the only key that molts from anywhere on the page.
    *Only tested:* that the molt stops when a release might be missed, as when Command goes down during a
-   hold or the browser takes the keyboard away.
+   hold or the browser takes the keyboard away, and when a mouse's left button comes up before its others.
 2. **A hawk judges only exposed fur, against the ground immediately around it.**
    *Proved:* its verdict is the same however you change hidden fur, or ground that's more than nine
    columns or rows from the middle of the hare, who is 13 columns long. It judges her coat, her place and
@@ -168,8 +168,9 @@ things take in real seconds, and what the page shows.** REVIEWS.md lists cases w
 - The claims about handlers rest on Stet's model of a page, which is experimental. Most claims are
   about calls that return, and it isn't proved that the page never panics.
 - test/bare_clicks.mjs sends the built page the events that a screen reader may send, with and without
-  a press. test/lost_releases.mjs sends it keys whose release is renamed or never comes. No real
-  screen reader, Mac keyboard or browser's menu has been tried.
+  a press. test/lost_releases.mjs sends it keys whose release is renamed or never comes, and
+  test/mouse_buttons.mjs presses a mouse's three buttons in random orders. No real screen reader, Mac
+  keyboard or browser's menu has been tried.
 
 ## The trial and the aim
 
@@ -230,6 +231,8 @@ The ticket left these open:
 - Every press is worth one patch, but a key's auto-repeat isn't a press, and nor is a key that goes
   down with Ctrl, Alt or Command. Time spent holding counts toward whatever is waiting, and the button
   says that she's whitening until it's all grown.
+- Letting go of a mouse's left button ends its press, whatever the other buttons are doing. They never
+  molt, and the left one starts a press only if none of them is down.
 - A screen reader's bare click is a tap, unless it's the first click within a tenth of a second of a
   press going down or coming up. Then it's taken to be that press's own, and adds nothing.
 - She can't molt while a hawk's view is showing, since the clock is stopped, so the button doesn't

@@ -1,6 +1,9 @@
 import random
 import test_tabs { BoundingBox, BrowserTab, css, open_tab, wait }
-import ./helpers { aim_for, begun, holds, molt_for, shows_hawk, text_of, white_count, window_sizes }
+import ./helpers {
+  Means, aim_for, begun, come_up, go_down, holds, molt_for, shows_hawk, text_of, white_count,
+  window_sizes,
+}
 
 with test_tabs
 
@@ -37,6 +40,24 @@ test "a press that's let go outside the button still ends" {
   wait(2s)
   tab.point_at(css("h1"), 5.0, 5.0)
   tab.pointer_up()
+  wait(2s)
+  expect white_count(tab) == 5
+}
+
+test "a mouse or a finger that moves goes on holding the button" {
+  means = each(Means.mouse, Means.finger)
+  tab = begun()
+  wait(1s)
+  go_down(tab, means)
+  wait(1s)
+  if means == :mouse {
+    tab.point_at(css("h1"), 5.0, 5.0)
+  } else {
+    tab.finger_move(css("h1"), 5.0, 5.0)
+  }
+
+  wait(1s)
+  come_up(tab, means)
   wait(2s)
   expect white_count(tab) == 5
 }

@@ -14,6 +14,9 @@ const ticks_per_second = 20.0
 // The days go this much faster on request, or once she's all white and there's nothing to decide.
 const hurry = 2.5
 
+// The bit for a mouse's left button, or for a finger or a pen that's touching.
+const main_button = 1
+
 // This is changed only by its methods, which are what the game's claims are about.
 var game = Game(hills.seed)
 pub live autumn = @game.autumn
@@ -68,6 +71,14 @@ pub fn release_pointer(event: PointerEvent) {
   claim Game.release(holder: Holder.pointer(event.id)) called
 
   @game.release(:pointer(event.id), millis(event.time_stamp))
+}
+
+// Only a mouse's last button sends pointerup. The others come up in a move, which has a bit for
+// each button that's still down.
+pub fn release_pointer_if_up(event: PointerEvent) {
+  pointer = browser.event_of(event.handle)?.as<browser.PointerEvent>()
+    else panic("a move is a pointer's event")
+  if (pointer.buttons & main_button) == 0 { release_pointer(event) }
 }
 
 pub fn release_keys() { @game.release_keys() }

@@ -92,7 +92,7 @@ view HoldButton() {
     aria-disabled={@turning is none}
     on.pointerdown={play.hold_pointer(event)}
     // With a handler for moves, the button still hears of a release that happens outside it.
-    on.pointermove={}
+    on.pointermove={play.release_pointer_if_up(event)}
     on.pointerup={play.release_pointer(event)}
     on.pointercancel={play.release_pointer(event)}
     on.contextmenu={event.prevent_default()}

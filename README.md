@@ -243,6 +243,8 @@ The ticket left these open:
 - Pausing, starting over or changing hillside drops the taps that are waiting. Opening the help, the
   trial or a diary entry pauses. So does leaving the window, opening the browser's menu or dragging
   some text, since the page can't hear a key come up then. A pause keeps the fur that has grown.
+- The help, a diary entry and the trial open at their beginning, with "Close" in sight however far
+  they're scrolled. Escape closes them too.
 - The trial doesn't open during the view of the hawk that caught her, since the autumn has ended. An
   aim that she never reached is gone at the ending. Clearing an aim leaves the trial open, and
   changing hillside closes it.

@@ -87,6 +87,10 @@ button:not(.primary, .ghost, .plain, .link):hover { background: #44516a; }
   .notice h2 { font-size: 1.2rem; }
 }
 
+@container game (max-width: 64rem) {
+  .notice:has(.warning, #best) { gap: 0.3rem; line-height: 1.2; }
+}
+
 .outcome-unseen { --tone: var(--safe); }
 .outcome-second_look { --tone: var(--wary); }
 .outcome-chase, .outcome-escape, .outcome-caught { --tone: var(--danger); }
@@ -160,6 +164,11 @@ dialog.wide { width: min(50rem, 150dvh, 100% - 1.5rem); max-width: none; }
 
   #hill { position: static; display: block; height: calc((100vw - 1rem) / 1.5); }
   .notice:not(.paused) { position: static; max-width: none; max-height: none; border-radius: 0; background: var(--panel); }
+
+  /* If the page has to scroll to the welcome's button, it keeps the title in sight too. */
+  .notice:not(.paused) { overflow: visible; }
+  .notice .row button { scroll-margin-top: 24rem; }
+
   .notice.paused { left: 0.5rem; gap: 0.6rem; max-width: none; padding: 0.6rem; }
 }
 

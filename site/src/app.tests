@@ -131,7 +131,8 @@ test "all of the help shows at once on a laptop" {
   tab.resize(1280, 720)
   tab.click("How to play")
   dialog = tab.bounding_box(css("dialog"))
-  expect tab.bounding_boxes(css("dialog :is(h2, button)")).all(box => holds(dialog, box))
+  expect tab.bounding_boxes(css("dialog :is(h2, dd, button)")).all(box => holds(dialog, box))
+  expect not tab.bounding_box(css("dialog dl")).overlaps(tab.bounding_box(css("dialog footer")))
 }
 
 test "on a phone held either way, the hill and the button are both on the screen" {

@@ -3,7 +3,7 @@ import ../play
 import ../rules/autumn { Pass }
 import ../rules/diary { entry_for }
 import ./hawk_view { HawkView }
-import ./modal { Modal }
+import ./modal { Reading }
 
 pub view Diary() {
   var opened: Pass? = none
@@ -24,11 +24,9 @@ pub view Diary() {
     </ol>
   </section>
   if @opened is some(pass) {
-    <Modal class="wide" aria-label="The hawk's view" on.close={@opened = none}>
-      <HawkView pass={pass}>
-        <button autofocus on.click={@opened = none}>"Close"</button>
-      </HawkView>
-    </Modal>
+    <Reading aria-label="The hawk's view" on.close={@opened = none}>
+      <HawkView pass={pass}/>
+    </Reading>
   }
 }
 

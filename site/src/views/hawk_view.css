@@ -20,9 +20,13 @@ canvas {
 
 .words { display: flex; flex-direction: column; align-items: start; gap: 0.6rem; }
 
-/* There, a story that's too long scrolls by itself, and doesn't push the picture out. */
+/* Over the hillside, a story that's too long scrolls by itself, and doesn't push the picture out. */
 :global(.veil) .words { max-height: calc(100cqh - 2 * var(--margin)); }
 :global(.veil) .story { overflow-y: auto; }
+
+/* In a dialog, the picture leaves room for its caption and for "Close". */
+:global(dialog) canvas { max-width: calc(100dvh - 12rem); }
+:global(dialog) .hawk-view { margin-bottom: 0.75rem; }
 
 h2 { color: var(--tone); font-size: clamp(1.25rem, 2.8vw, 2.4rem); line-height: 1.05; }
 .story { font: italic 1.15rem/1.4 var(--font-heading); }
@@ -51,6 +55,9 @@ h2 { color: var(--tone); font-size: clamp(1.25rem, 2.8vw, 2.4rem); line-height: 
 
   /* Over the hillside there's no room for the story, but it's in the diary. */
   :global(.veil) .story { display: none; }
+}
+
+@media (max-width: 36rem) and (orientation: portrait) {
   :global(dialog) .hawk-view { grid-template-columns: 1fr; }
 }
 

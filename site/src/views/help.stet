@@ -1,10 +1,10 @@
 // The rules, in the player's words.
 import ../rules/autumn { most_escapes }
 import ../rules/hawk { glare_for_chase, glare_for_second_look }
-import ./modal { Modal }
+import ./modal { Reading }
 
 pub view Help(on.close) {
-  <Modal class="wide" aria-label="How to play" on.close={on.close()}>
+  <Reading aria-label="How to play" on.close={on.close()}>
     <h2>"How to play"</h2>
     <dl>
       <dt>"Hold to molt"</dt>
@@ -43,6 +43,5 @@ pub view Help(on.close) {
         "She has the strength for {most_escapes} escapes, and the next dive catches her."
       </dd>
     </dl>
-    <button class="primary" autofocus on.click={on.close()}>"Close"</button>
-  </Modal>
+  </Reading>
 }

@@ -41,7 +41,11 @@ test "every dialog opens at its beginning with Close in sight, in any window" {
   for (width, height) in window_sizes() {
     tab.resize(width, height)
     tab.click(opener)
-    if not shows(tab, beginning) { found.push("its beginning at {width} by {height}") }
+    is_covered = tab.bounding_box(css("dialog footer")).overlaps(tab.bounding_box(beginning))
+    if is_covered or not shows(tab, beginning) {
+      found.push("its beginning at {width} by {height}")
+    }
+
     if not shows(tab, "Close") { found.push("Close at {width} by {height}") }
     tab.press("escape")
   }

@@ -1,0 +1,12 @@
+/* The footer takes the place of the dialog's padding, so that no words show below it. */
+:global(dialog.wide) { padding-bottom: 0; }
+
+footer {
+  position: sticky;
+  bottom: 0;
+  justify-content: start;
+  margin-block: 0;
+  padding-block: 0.5rem 0.75rem;
+  border-top: 1px solid var(--rule);
+  background: var(--night);
+}

@@ -22,7 +22,10 @@ test "a hare who turns white at once is caught, and a new one starts out brown" 
 
   // Letting go of the key that was held all this time doesn't press anything.
   tab.key_up("space")
-  expect tab.count(css("#best")) == 0
+
+  // Nor does a late tap of either key that molts.
+  for key in ["space", "enter"] { tab.press(key) }
+  expect text_of(tab, "#headline") == "Caught on 8 November" and tab.count(css("#best")) == 0
   tab.click("Try this autumn again")
   expect white_count(tab) == 0 and text_of(tab, "#date") == "1 November, morning"
   expect text_of(tab, "#escapes") == "3 escapes left" and tab.count(css(".diary li")) == 0

@@ -239,7 +239,8 @@ The ticket left these open:
   say that she is. Taps that were waiting are grown afterward. A press that begins during the view
   counts only if it's still down when the view closes.
 - A hawk's view lies over the hill. If that has scrolled away, both come to the top of the window
-  until the view closes, and the page doesn't move. The pause card keeps below the picture.
+  until the view closes, and the page doesn't move. The pause card keeps below the picture, and a story
+  that's too long for the hill scrolls by itself.
 - Pausing, starting over or changing hillside drops the taps that are waiting. Opening the help, the
   trial or a diary entry pauses. So does leaving the window, opening the browser's menu or dragging
   some text, since the page can't hear a key come up then. A pause keeps the fur that has grown.

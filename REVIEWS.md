@@ -1,5 +1,9 @@
 # Reviews
 
+Of the bugs below, two are still open: "Link copied" covers the controls, and the meter can't be seen in
+a high-contrast theme. The others have been fixed, except that a hawk's story and "Go on" can still be cut
+short on a small phone.
+
 ## 9 January 2027, at 9b6df17
 
 I played the built page in headless Chromium, with its own key, mouse and touch input. No real phone or

@@ -41,6 +41,13 @@ your best autumn on each.
 - A press that outlasts a patch is a hold at either speed. Faster quickens the molt too, so a patch
   then takes 0.16 seconds in place of 0.4. The help warns of that.
 - A screen reader's click that comes more than a tenth of a second after its press is a second tap.
+- On an upright phone, "Link copied" covers the molt button while the clock runs.
+- A high-contrast theme hides the meter and the trial's strips.
+- On a small phone, a hawk's story may be cut short or left out. On its side, the ending has to be
+  scrolled to reach its buttons.
+- On an upright phone, opening a diary entry during play scrolls the page to its top.
+- On an upright touch screen from 481 to about 540 pixels wide, the page may scroll sideways.
+- P, F and T need a Latin keyboard layout.
 
 ## The rules that it keeps
 
@@ -52,7 +59,7 @@ A *tick* is one step of the game's clock, and a patch takes eight to grow. A *ba
 with no press of its own, which a screen reader may send.
 
 For every rule, three things are only tested: **that a key, click or touch reaches the game, how long
-things take in real seconds, and what the page shows.** REVIEWS.md lists cases where these go wrong.
+things take in real seconds, and what the page shows.**
 
 1. **The number of white patches never falls during an autumn, and only a press raises it.**
    *Proved:* no patch turns brown, except by starting over. Only a press or a bare click starts a molt,

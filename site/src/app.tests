@@ -1,15 +1,14 @@
 import random
 import test_tabs { BoundingBox, BrowserTab, css, open_tab, wait }
 import ./helpers {
-  Means, aim_for, begun, come_up, go_down, holds, molt_for, shows_hawk, text_of, white_count,
-  window_sizes,
+  Means, aim_for, begun, come_up, go_down, holds, molt_for, opened, shows_hawk, text_of,
+  white_count, window_sizes,
 }
 
 with test_tabs
 
 test "the clock waits for the player, and then goes through the days" {
-  tab = open_tab("/")
-  tab.set_frame_rate(4)
+  tab = opened()
   wait(3s)
   expect text_of(tab, "#date") == "1 November, morning" and tab.is_disabled("Hold to molt")
   tab.click("Begin the autumn")
@@ -183,9 +182,7 @@ test "the controls fit a window of any shape, from a small phone's up" {
   set_time_limit(120s)
 
   // No hillside has a longer name than this one.
-  tab = open_tab("/?hill=999999")
-  tab.set_frame_rate(4)
-  tab.click("Begin the autumn")
+  tab = begun(address: "/?hill=999999")
   aim_for(tab, 40)  // This pauses too.
   var found = List<Text>()
   for (width, height) in window_sizes() { found.append(misfits(tab, width, height)) }
@@ -222,8 +219,7 @@ test "a Space that's still down when the game is paused doesn't resume it" {
 
 test "a key that's left over from molting presses nothing, whichever control stopped play" {
   set_time_limit(120s)
-  tab = begun()
-  tab.resize(844, 390)  // A small window is quicker to paint.
+  tab = begun(device: :small_window)
   wait(20500ms)
   key = each("space", "enter")
   for control in ["Pause", "How to play", css(".diary li button")] {
@@ -316,8 +312,7 @@ test "no other control takes a white patch away, or adds one" {
   set_time_limit(120s)
   var errands = Errand.all[..] + Errand.all, rng = random.new(1)
   rng.shuffle(edit errands)
-  tab = begun()
-  tab.resize(844, 390)  // A small window is quicker to paint.
+  tab = begun(device: :small_window)
   for taps, errand in errands {
     see_off_hawk(tab)
     tab.press("space")

@@ -1,22 +1,41 @@
 import random
-import test_tabs { BoundingBox, BrowserTab, css, open_blank_tab, open_tab, wait }
+import test_tabs { BoundingBox, BrowserTab, css, open_blank_tab, wait }
 
-// Opens the first hillside and begins. At four frames a second, each frame is exactly five ticks.
-pub fn begun() -> BrowserTab {
-  tab = open_tab("/")
-  tab.set_frame_rate(4)
-  tab.click("Begin the autumn")
+// A small window is quicker to paint, so it suits a long test that doesn't look at the layout.
+pub type Device = laptop | small_window | phone(width: Int, height: Int)
+
+// These are frames a second. With fewer frames, a test is quicker and sees less of what happens.
+pub const every_tick = 20
+pub const every_fifth_tick = 4
+
+// Opens the page at the welcome.
+pub fn opened(address: Str = "/", device: Device = :laptop) -> BrowserTab {
+  tab = open_blank_tab()
+  match device {
+    :laptop => {}
+    :small_window => tab.resize(844, 390)
+    :phone(width, height) => {
+      tab.add_touch_screen()
+      tab.resize(width, height)
+    }
+  }
+
+  tab.visit(address)
+  tab.set_frame_rate(every_fifth_tick)
   tab
 }
 
-// The same, on a touch screen of this size.
-pub fn begun_on_phone(width: Int, height: Int) -> BrowserTab {
-  tab = open_blank_tab()
-  tab.add_touch_screen()
-  tab.resize(width, height)
-  tab.visit("/")
-  tab.set_frame_rate(4)
-  tab.tap("Begin the autumn")
+// Opens the page, sets the aim if there is one, and begins the autumn.
+pub fn begun(
+  address: Str = "/",
+  device: Device = :laptop,
+  frame_rate: Int = every_fifth_tick,
+  aim: Int? = none,
+) -> BrowserTab {
+  tab = opened(address: address, device: device)
+  tab.set_frame_rate(frame_rate)
+  if aim is some(white) { aim_for(tab, white) }
+  if device is :phone(_, _) { tab.tap("Begin the autumn") } else { tab.click("Begin the autumn") }
   tab
 }
 
@@ -76,19 +95,17 @@ pub fn tap_times(tab: BrowserTab, count: Int, apart: Duration, means: Means = :s
   }
 }
 
+// Taps ten times a second, and returns a tenth of a second after the last.
+pub fn tap_quickly(tab: BrowserTab, count: Int, means: Means = :space) {
+  tap_times(tab, count, 100ms, means: means)
+  wait(100ms)
+}
+
 pub fn says_whitening(tab: BrowserTab) -> Bool {
   text_of(tab, "#hold small").starts_with("Whitening")
 }
 
 pub fn shows_hawk(tab: BrowserTab) -> Bool { tab.count(css(".hawk-view")) == 1 }
-
-// Begins, and lets this much time go by. From then on there's a frame for each tick.
-pub fn playing_at(time: Duration) -> BrowserTab {
-  tab = begun()
-  wait(time)
-  tab.set_frame_rate(20)
-  tab
-}
 
 pub const slider = "White patches"
 

@@ -1,5 +1,5 @@
 import test_tabs { css, open_tab, wait }
-import ./helpers { text_of, white_count }
+import ./helpers { opened, text_of, white_count }
 
 with test_tabs
 
@@ -17,8 +17,7 @@ test "a link that names no hillside opens the first, and says so" {
 }
 
 test "going to another hillside, even in mid-molt, starts a new autumn" {
-  tab = open_tab("/?hill=7")
-  tab.set_frame_rate(4)
+  tab = opened(address: "/?hill=7")
   tab.click("Another hillside")
   expect text_of(tab, "#share") != "Hillside 7" and not tab.address().ends_with("=7")
   tab.click("Begin the autumn")

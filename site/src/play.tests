@@ -1,23 +1,14 @@
 import test_tabs { BrowserTab, css, open_tab, wait }
 import ./helpers {
-  Means, come_up, go_down, molt_for, playing_at, says_whitening, shows_hawk, tap, tap_times,
-  text_of, waiting_count, white_count,
+  Means, begun, come_up, every_fifth_tick, every_tick, go_down, molt_for, says_whitening,
+  shows_hawk, tap, tap_quickly, tap_times, text_of, waiting_count, white_count,
 }
 
 with test_tabs
 
-// Begins with taps that are 0.1 seconds apart, and returns 0.1 seconds after the last.
-fn tapped(count: Int, means: Means = :space) -> BrowserTab {
-  tab = playing_at(0s)
-  tab.resize(844, 390)  // A small window is quicker to paint.
-  tap_times(tab, count, 100ms, means: means)
-  wait(100ms)
-  tab
-}
-
 // Lets this time go by at fewer frames, and counts her white patches.
 fn white_after(tab: BrowserTab, time: Duration) -> Int {
-  tab.set_frame_rate(4)
+  tab.set_frame_rate(every_fifth_tick)
   wait(time)
   white_count(tab)
 }
@@ -26,7 +17,8 @@ fn is_dimmed(tab: BrowserTab) -> Bool { tab.is_disabled("Take back") }
 
 test "Backspace, a click or a touch takes back the latest of five taps" {
   means = each(Means.space, Means.mouse, Means.finger)
-  tab = tapped(5, means: means)
+  tab = begun(device: :small_window, frame_rate: every_tick)
+  tap_quickly(tab, 5, means: means)
   expect white_count(tab) == 1 and waiting_count(tab) == 4 and not is_dimmed(tab)
   match means {
     :mouse => tab.click("Take back")
@@ -40,7 +32,8 @@ test "Backspace, a click or a touch takes back the latest of five taps" {
 
 test "doing it again takes back the tap before, and a later tap still counts" {
   (later_taps, white) = each((0, 3), (1, 4))
-  tab = tapped(5)
+  tab = begun(device: :small_window, frame_rate: every_tick)
+  tap_quickly(tab, 5)
   for _ in 0..2 {
     tab.press("backspace")
     wait(100ms)
@@ -52,7 +45,8 @@ test "doing it again takes back the tap before, and a later tap still counts" {
 
 test "a key's auto-repeat takes back nothing more" {
   key = each("backspace", "enter")
-  tab = tapped(5)
+  tab = begun(device: :small_window, frame_rate: every_tick)
+  tap_quickly(tab, 5)
   if key == "enter" { tab.focus("Take back") }
   tab.key_down(key)
   for _ in 0..3 {
@@ -65,7 +59,8 @@ test "a key's auto-repeat takes back nothing more" {
 }
 
 test "taking back a tap that's part grown stops the molt, and the next is still worth one patch" {
-  tab = tapped(1)
+  tab = begun(device: :small_window, frame_rate: every_tick)
+  tap_quickly(tab, 1)
   wait(100ms)
   expect says_whitening(tab)
   tab.press("backspace")
@@ -75,7 +70,8 @@ test "taking back a tap that's part grown stops the molt, and the next is still 
 }
 
 test "a tap whose patch has turned isn't taken back" {
-  tab = tapped(1)
+  tab = begun(device: :small_window, frame_rate: every_tick)
+  tap_quickly(tab, 1)
   wait(400ms)
   expect white_count(tab) == 1 and is_dimmed(tab)
   tab.press("backspace")
@@ -85,7 +81,8 @@ test "a tap whose patch has turned isn't taken back" {
 }
 
 test "after two seconds, neither the key nor the button takes a tap back" {
-  tab = tapped(10)
+  tab = begun(device: :small_window, frame_rate: every_tick)
+  tap_quickly(tab, 10)
   wait(1800ms)
   expect not is_dimmed(tab)
   wait(600ms)
@@ -99,7 +96,8 @@ test "after two seconds, neither the key nor the button takes a tap back" {
 
 test "the two seconds are real ones when the days are hurrying" {
   (delay, white) = each((1900ms, 15), (2100ms, 16))
-  tab = tapped(0)
+  tab = begun(device: :small_window, frame_rate: every_tick)
+  wait(100ms)
   tab.press("f")
   tap_times(tab, 16, 0s)
   wait(delay)
@@ -108,7 +106,7 @@ test "the two seconds are real ones when the days are hurrying" {
 }
 
 test "a hold isn't taken back, while it's down or afterward" {
-  tab = playing_at(0s)
+  tab = begun(frame_rate: every_tick)
   tab.key_down("space")
   wait(1s)
   tab.press("backspace")
@@ -120,7 +118,8 @@ test "a hold isn't taken back, while it's down or afterward" {
 
 test "no tap is taken back while a press is down, or once that has become a hold" {
   means = each(Means.space, Means.enter, Means.mouse, Means.finger)
-  tab = tapped(5)
+  tab = begun(device: :small_window, frame_rate: every_tick)
+  tap_quickly(tab, 5)
   go_down(tab, means)
   expect is_dimmed(tab)
   tab.press("backspace")
@@ -132,12 +131,8 @@ test "no tap is taken back while a press is down, or once that has become a hold
 }
 
 test "an aim stays when a tap is taken back" {
-  tab = open_tab("/")
-  tab.set_frame_rate(20)
-  helpers.aim_for(tab, 3)
-  tab.click("Begin the autumn")
-  tap_times(tab, 3, 100ms)
-  wait(100ms)
+  tab = begun(frame_rate: every_tick, aim: 3)
+  tap_quickly(tab, 3)
   tab.press("backspace")
   expect white_after(tab, 2700ms) == 2 and tab.is_visible("Aiming for 3")
   molt_for(tab, 2s)
@@ -147,7 +142,9 @@ test "an aim stays when a tap is taken back" {
 test "a tap can be taken back during a hawk's view, where its two seconds still run out" {
   set_time_limit(120s)
   (delay, white) = each((0s, 2), (1500ms, 3))
-  tab = playing_at(16s)
+  tab = begun()
+  wait(16s)
+  tab.set_frame_rate(every_tick)
   wait(200ms)
   tap_times(tab, 3, 100ms)
   wait(600ms + delay)
@@ -159,7 +156,8 @@ test "a tap can be taken back during a hawk's view, where its two seconds still 
 
 test "there's nothing to take back on the welcome, or after a pause" {
   expect is_dimmed(open_tab("/"))
-  tab = tapped(5)
+  tab = begun(device: :small_window, frame_rate: every_tick)
+  tap_quickly(tab, 5)
   tab.press("p")
   tab.press("p")
   expect waiting_count(tab) == 0 and is_dimmed(tab)
@@ -167,7 +165,8 @@ test "there's nothing to take back on the welcome, or after a pause" {
 }
 
 test "Space still molts when Take back has the focus, and takes nothing back" {
-  tab = tapped(1)
+  tab = begun(device: :small_window, frame_rate: every_tick)
+  tap_quickly(tab, 1)
   tab.click("Take back")
   expect is_dimmed(tab) and tab.is_focused("Take back")
   tap_times(tab, 3, 100ms)

@@ -1,5 +1,5 @@
-import test_tabs { css, open_tab, wait }
-import ../helpers { begun, molt_for, shade_at, text_of }
+import test_tabs { css, wait }
+import ../helpers { begun, molt_for, opened, shade_at, text_of }
 
 with test_tabs
 
@@ -35,8 +35,7 @@ test "each hawk is written up, and its view can be opened again as it was" {
 }
 
 test "going back to another hillside closes a hawk's view that was open" {
-  tab = open_tab("/")
-  tab.set_frame_rate(4)
+  tab = opened()
   tab.click("Another hillside")
   tab.click("Begin the autumn")
   wait(18s)

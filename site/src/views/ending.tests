@@ -1,7 +1,7 @@
 import test_tabs { BoundingBox, BrowserTab, becomes_true, css, wait }
 import ../helpers {
-  begun, begun_on_phone, holds, middle_of, molt_for, scroll_page_to, text_of, touch_at, white_count,
-  window_sizes,
+  begun, every_fifth_tick, holds, middle_of, molt_for, scroll_page_to, text_of, touch_at,
+  white_count, window_sizes,
 }
 
 with test_tabs
@@ -64,7 +64,7 @@ test "the ending stays while the player taps on, and then one touch leaves it" {
   set_time_limit(240s)
   (width, height) = each((390, 664), (320, 568), (375, 667), (768, 1024))
   (apart, way_out) = each((400ms, "Try this autumn again"), (1s, "Another hillside"))
-  tab = begun_on_phone(width, height)
+  tab = begun(device: :phone(width, height))
   thumb = middle_of(tab.bounding_box("Hold to molt"))
   wait(165s)
   expect becomes_true(15s, () => text_of(tab, ".hawk-view h2") == "Caught")
@@ -108,14 +108,14 @@ fn is_same_place(a: BoundingBox, b: BoundingBox) -> Bool {
 
 test "however an autumn ends, the molt button is still where it was, in any window" {
   set_time_limit(360s)
-  tab = begun_on_phone(390, 664)
+  tab = begun(device: :phone(390, 664))
   during_play = places_of_molt_button(tab)
 
   // She turns white at once, or else when she has no escapes left.
   for (escapes, headline) in [("3", "Caught on 8 November"), ("0", "She saw the winter in, just")] {
     tab.resize(320, 568)
     tab.reload()
-    tab.set_frame_rate(4)
+    tab.set_frame_rate(every_fifth_tick)
     tab.tap("Begin the autumn")
     tab.press("f")
     expect becomes_true(150s, () => text_of(tab, "#escapes") == "{escapes} escapes left")

@@ -1,7 +1,7 @@
 import random
-import test_tabs { BoundingBox, BrowserTab, becomes_true, css, open_tab, wait }
+import test_tabs { BoundingBox, BrowserTab, becomes_true, css, wait }
 import ../helpers {
-  begun, begun_on_phone, come_up, go_down, holds, molt_for, scroll_page_to, scrolled, shade_at,
+  begun, come_up, every_tick, go_down, holds, molt_for, scroll_page_to, scrolled, shade_at,
   shows_hawk, text_of, white_count, window_sizes,
 }
 import ../rules/coat { Coat }
@@ -64,11 +64,11 @@ fn out_of_sight(tab: BrowserTab, width: Int, height: Int) -> List<Text> {
 test "a hawk's view is seen from the foot of the page, which stays where it was" {
   set_time_limit(120s)
   (holds_button, white_in_view, white_after) = each((false, 0, 0), (true, 3, 8))
-  tab = begun_on_phone(320, 568)
+  tab = begun(device: :phone(320, 568))
   scroll_page_to(tab, 9999.0)
   place = scrolled(tab)
   wait(15s)
-  tab.set_frame_rate(20)
+  tab.set_frame_rate(every_tick)
   wait(400ms)
   if holds_button { go_down(tab, :finger) }
   wait(1600ms)
@@ -86,7 +86,7 @@ test "a hawk's view is seen from the foot of the page, which stays where it was"
 // A paused view lasts long enough to try them all, and has the pause card to keep clear of too.
 test "a hawk's picture and verdict are in sight in any window, wherever it's scrolled" {
   set_time_limit(240s)
-  tab = begun_on_phone(390, 664)
+  tab = begun(device: :phone(390, 664))
   tab.set_reduced_motion(true)
   molt_for(tab, 9s)
   wait(8500ms)
@@ -111,7 +111,7 @@ test "a hawk's picture and verdict are in sight in any window, wherever it's scr
 test "every hawk of an autumn is seen wherever the player has scrolled, and leaves them there" {
   set_time_limit(240s)
   (width, height) = each((320, 568), (568, 320))
-  tab = begun_on_phone(width, height)
+  tab = begun(device: :phone(width, height))
   tab.set_reduced_motion(true)
   tab.press("f")
   var rng = random.new(1)
@@ -188,10 +188,7 @@ test "every hawk's verdict is the same in its view, the round, the diary and the
   )
 
   season = Season(999_999)
-  tab = open_tab("/?hill=999999")
-  tab.set_frame_rate(4)
-  tab.resize(844, 390)  // A small window is quicker to paint.
-  tab.click("Begin the autumn")
+  tab = begun(address: "/?hill=999999", device: :small_window)
   tab.press("f")
 
   var headlines = List<Text>(), figures = List<Text>(), dives = 0

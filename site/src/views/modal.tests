@@ -1,5 +1,5 @@
 import test_tabs { BoundingBox, BrowserTab, css, wait }
-import ../helpers { begun_on_phone, holds, window_sizes }
+import ../helpers { begun, holds, window_sizes }
 
 with test_tabs
 
@@ -10,7 +10,7 @@ fn shows(tab: BrowserTab, target: Str) -> Bool {
 test "the help opens at its title on a phone, however it was left" {
   set_time_limit(120s)
   (width, height) = each((320, 568), (375, 667), (390, 844), (568, 320))
-  tab = begun_on_phone(width, height)
+  tab = begun(device: :phone(width, height))
   (title, first_rule) = (css("dialog h2"), css("dt", text: "Hold to molt"))
   tab.tap("How to play")
   expect shows(tab, title) and shows(tab, first_rule)
@@ -34,7 +34,7 @@ test "every dialog opens at its beginning with Close in sight, in any window" {
     ("Try a coat", css("dialog header")),
   )
 
-  tab = begun_on_phone(390, 664)
+  tab = begun(device: :phone(390, 664))
   tab.set_reduced_motion(true)
   wait(21s)
   var found = List<Text>()
@@ -55,7 +55,7 @@ test "every dialog opens at its beginning with Close in sight, in any window" {
 
 test "the welcome begins with its title in sight, in any window" {
   set_time_limit(240s)
-  tab = begun_on_phone(390, 664)
+  tab = begun(device: :phone(390, 664))
 
   // A broken link adds a line to it.
   tab.visit("/?hill=0")

@@ -1,8 +1,8 @@
 import random
-import test_tabs { BrowserTab, becomes_true, css, open_tab, wait }
+import test_tabs { becomes_true, css, open_tab, wait }
 import ../helpers {
-  Means, aim_for, begun, come_up, go_down, playing_at, says_whitening, shows_hawk, slider,
-  slider_reading, tap, tap_times, text_of, waiting_count, white_count,
+  Means, aim_for, begun, come_up, every_tick, go_down, says_whitening, shows_hawk, slider,
+  slider_reading, tap, tap_quickly, tap_times, text_of, waiting_count, white_count,
 }
 
 with test_tabs
@@ -19,7 +19,7 @@ test "five quick taps turn five patches" {
 }
 
 test "quick taps wait their turn, and the button says that she's whitening until they're done" {
-  tab = playing_at(0s)
+  tab = begun(frame_rate: every_tick)
   tap_times(tab, 5, 100ms)
   wait(600ms)
   expect white_count(tab) == 2 and says_whitening(tab)
@@ -28,9 +28,8 @@ test "quick taps wait their turn, and the button says that she's whitening until
 }
 
 test "the meter marks the patches that are waiting, until they turn" {
-  tab = playing_at(0s)
-  tap_times(tab, 5, 100ms)
-  wait(100ms)
+  tab = begun(frame_rate: every_tick)
+  tap_quickly(tab, 5)
   expect white_count(tab) == 1 and waiting_count(tab) == 4
   expect tab.count(css(".white + .waiting + .waiting + .waiting + .waiting")) == 1
   expect text_of(tab, "#waiting") == ", and 4 waiting"
@@ -39,7 +38,7 @@ test "the meter marks the patches that are waiting, until they turn" {
 }
 
 test "a patch can be marked both as waiting and as the aim" {
-  tab = begun_aiming_for(3)
+  tab = begun(device: :small_window, aim: 3)
   tap_times(tab, 2, 0s)
   expect waiting_count(tab) == 2 and tab.count(css(".waiting + .aim:not(.waiting)")) == 1
   tap(tab, :space)
@@ -47,7 +46,8 @@ test "a patch can be marked both as waiting and as the aim" {
 }
 
 test "waiting taps are grown sooner when the days are hurrying" {
-  tab = playing_at(1s)
+  tab = begun(frame_rate: every_tick)
+  wait(1s)
   tab.press("f")
   tap_times(tab, 10, 0s)
   wait(1s)
@@ -57,7 +57,7 @@ test "waiting taps are grown sooner when the days are hurrying" {
 }
 
 test "a pause drops the taps that are waiting, and keeps the fur that has grown" {
-  tab = playing_at(0s)
+  tab = begun(frame_rate: every_tick)
   tap_times(tab, 5, 100ms)
   wait(600ms)
   tab.press("p")
@@ -88,9 +88,8 @@ test "starting over or changing hillside drops the taps that are waiting" {
 }
 
 test "time spent holding counts toward the taps that are waiting" {
-  tab = playing_at(0s)
-  tap_times(tab, 3, 100ms)
-  wait(100ms)
+  tab = begun(frame_rate: every_tick)
+  tap_quickly(tab, 3)
   tab.key_down("space")
   wait(2s)
   tab.key_up("space")
@@ -118,7 +117,8 @@ test "the Command key doesn't drop the taps that are waiting" {
 }
 
 test "the Command key doesn't let go of a button that a finger is holding" {
-  tab = playing_at(1s)
+  tab = begun(frame_rate: every_tick)
+  wait(1s)
   tab.finger_down("Hold to molt", 20.0, 20.0)
   tab.press("meta")
   wait(1s)
@@ -129,7 +129,9 @@ test "the Command key doesn't let go of a button that a finger is holding" {
 
 test "taps wait through a hawk's view, and those that are made during it do nothing" {
   set_time_limit(120s)
-  tab = playing_at(16s)
+  tab = begun()
+  wait(16s)
+  tab.set_frame_rate(every_tick)
   wait(200ms)
   tap_times(tab, 5, 100ms)
   wait(500ms)
@@ -145,7 +147,9 @@ test "taps wait through a hawk's view, and those that are made during it do noth
 }
 
 test "a press that begins during a hawk's view and outlasts it is worth one patch" {
-  tab = playing_at(17500ms)
+  tab = begun()
+  wait(17500ms)
+  tab.set_frame_rate(every_tick)
   expect shows_hawk(tab)
   tab.key_down("space")
   if each(true, false) { tab.click("Go on") }
@@ -159,8 +163,7 @@ test "a press that begins during a hawk's view and outlasts it is worth one patc
 test "any run of short presses turns a patch for each, and no faster than holding would" {
   set_time_limit(120s)
   var rng = random.new(each(1..=6))
-  tab = begun()
-  tab.resize(844, 390)  // A small window is quicker to paint.
+  tab = begun(device: :small_window)
   wait(14s)
 
   var presses = 0, time = 0s
@@ -185,18 +188,9 @@ test "any run of short presses turns a patch for each, and no faster than holdin
   expect white_count(tab) == presses
 }
 
-fn begun_aiming_for(white: Int) -> BrowserTab {
-  tab = open_tab("/")
-  tab.set_frame_rate(4)
-  tab.resize(844, 390)  // A small window is quicker to paint.
-  aim_for(tab, white)
-  tab.click("Begin the autumn")
-  tab
-}
-
 test "an aim starts no molt, outlasts a pause, and ends a hold that reaches it" {
   means = each(Means.space, Means.enter, Means.mouse, Means.finger)
-  tab = begun_aiming_for(6)
+  tab = begun(device: :small_window, aim: 6)
   wait(3s)
   expect white_count(tab) == 0 and tab.is_visible("Aiming for 6")
   expect tab.count(css(".meter li:first-child .aim:last-child")) == 1
@@ -216,7 +210,7 @@ test "an aim starts no molt, outlasts a pause, and ends a hold that reaches it" 
 }
 
 test "a hold stops at the aim when the days are hurrying" {
-  tab = begun_aiming_for(6)
+  tab = begun(device: :small_window, aim: 6)
   tab.press("f")
   tab.key_down("space")
   wait(3s)
@@ -224,7 +218,7 @@ test "a hold stops at the aim when the days are hurrying" {
 }
 
 test "waiting taps are grown past the aim, and starting over clears one" {
-  tab = begun_aiming_for(3)
+  tab = begun(device: :small_window, aim: 3)
   tap_times(tab, 5, 100ms)
   wait(3s)
   expect white_count(tab) == 5 and tab.count(css("#aim")) == 0

@@ -1,7 +1,7 @@
 import test_tabs { BrowserTab, becomes_true, css, open_tab, wait }
 import ../helpers {
-  begun, holds, playing_at, shade_at, shows_hawk, slider, slider_reading, tap_times, text_of,
-  white_count,
+  begun, every_tick, holds, opened, shade_at, shows_hawk, slider, slider_reading, tap_times,
+  text_of, white_count,
 }
 
 with test_tabs
@@ -9,8 +9,7 @@ with test_tabs
 fn shows_trial(tab: BrowserTab) -> Bool { tab.count(css("dialog.trial")) == 1 }
 
 test "the trial opens from the welcome, and closes as the help does" {
-  tab = open_tab("/")
-  tab.set_frame_rate(4)
+  tab = opened()
   tab.click("Try a coat")
   expect slider_reading(tab) == "0 0 40" and text_of(tab, ".trial button") == "Close"
   tab.click("Close")
@@ -72,7 +71,7 @@ test "the keys, the mouse and a finger move the slider, and only the trial's pic
 }
 
 test "the trial pauses, which drops waiting taps, and its slider goes no lower than her count" {
-  tab = playing_at(0s)
+  tab = begun(frame_rate: every_tick)
   tap_times(tab, 5, 100ms)
   wait(600ms)
   tab.press("t")
@@ -107,8 +106,7 @@ test "going back to another hillside closes the trial" {
 
 test "the trial opens over a hawk's view, unless that hawk ended the autumn" {
   set_time_limit(120s)
-  tab = begun()
-  tab.resize(844, 390)  // A small window is quicker to paint.
+  tab = begun(device: :small_window)
   tab.press("f")
 
   // A hare who turns white at once is caught by the fifth hawk.

@@ -1,6 +1,6 @@
-import test_tabs { BoundingBox, BrowserTab, becomes_true, css, open_tab, wait }
+import test_tabs { BoundingBox, BrowserTab, becomes_true, css, wait }
 import ../helpers {
-  begun, holds, slider, slider_reading, tap_times, text_of, white_count, window_sizes,
+  begun, holds, opened, slider, slider_reading, tap_times, text_of, white_count, window_sizes,
 }
 
 with test_tabs
@@ -8,8 +8,7 @@ with test_tabs
 // On the first hillside, the rows are the long grass, the boulder and the spruce.
 
 fn tried_from_welcome(white: Int) -> BrowserTab {
-  tab = open_tab("/")
-  tab.set_frame_rate(4)
+  tab = opened()
   tab.set_reduced_motion(true)
   tab.click("Try a coat")
   tab.type(slider, "{white}")
@@ -77,8 +76,7 @@ test "a coat that can't be grown in time is judged as far as it would have got" 
 
 test "in mid-autumn, the trial starts from her coat and that day's forecast" {
   set_time_limit(120s)
-  tab = begun()
-  tab.resize(844, 390)  // A small window is quicker to paint.
+  tab = begun(device: :small_window)
   tap_times(tab, 5, 100ms)
   tab.press("f")
   play_until(tab, "6 November, morning")
@@ -101,8 +99,7 @@ test "in mid-autumn, the trial starts from her coat and that day's forecast" {
 
 test "the columns run out as winter comes" {
   set_time_limit(240s)
-  tab = begun()
-  tab.resize(844, 390)  // A small window is quicker to paint.
+  tab = begun(device: :small_window)
   tap_times(tab, 3, 100ms)
   tab.press("f")
   play_until(tab, "15 November, morning")

@@ -1,8 +1,8 @@
 import random
 import test_tabs { BoundingBox, BrowserTab, css, open_tab, wait }
 import ./helpers {
-  Means, aim_for, begun, come_up, go_down, holds, molt_for, opened, shows_hawk, text_of,
-  white_count, window_sizes,
+  Means, aim_for, begun, come_up, failed, go_down, holds, in_every_window, molt_for, opened,
+  shows_hawk, text_of, white_count,
 }
 
 with test_tabs
@@ -146,16 +146,14 @@ test "on a phone held either way, the hill and the button are both on the screen
 }
 
 // Says what's off the screen, cut off or covered while the game is paused.
-fn misfits(tab: BrowserTab, width: Int, height: Int) -> List<Text> {
-  tab.resize(width, height)
-  screen = BoundingBox { x: 0.0, y: 0.0, width: F64(width), height: F64(height) }
+fn misfits(tab: BrowserTab, screen: BoundingBox) -> List<Text> {
   (hill, button) = (tab.bounding_box(css("#hill")), tab.bounding_box(css("#hold")))
   (trial, back) = (tab.bounding_box("Try a coat"), tab.bounding_box("Take back"))
   count = tab.bounding_box(css(".molt p"))
   meter = tab.bounding_boxes(css(".meter li"))
 
   // The hill is 1,200 units wide, and the tips of her ears are at most 480 above its foot.
-  checks = [
+  failed([
     ("the page", not tab.overflows_horizontally(css("html"))),
     ("the top bar", tab.bounding_boxes(css("header > *")).all(box => holds(screen, box))),
     ("the summit", hill.height * 1200.0 >= hill.width * 480.0),
@@ -173,9 +171,7 @@ fn misfits(tab: BrowserTab, width: Int, height: Int) -> List<Text> {
     ("the meter's words", not tab.overflows_horizontally(css(".meter li"))),
     ("the aim", not tab.overflows_horizontally(css(".molt p"))),
     ("the pause card", tab.bounding_boxes(css(".notice button")).all(box => holds(hill, box))),
-  ]
-
-  checks.filter(((_, fits)) => not fits).map(((part, _)) => "{part} at {width} by {height}")
+  ])
 }
 
 test "the controls fit a window of any shape, from a small phone's up" {
@@ -184,9 +180,7 @@ test "the controls fit a window of any shape, from a small phone's up" {
   // No hillside has a longer name than this one.
   tab = begun(address: "/?hill=999999")
   aim_for(tab, 40)  // This pauses too.
-  var found = List<Text>()
-  for (width, height) in window_sizes() { found.append(misfits(tab, width, height)) }
-  expect found == []
+  expect in_every_window(tab, screen => misfits(tab, screen)) == []
 }
 
 test "the sound stays off once it's been turned off" {

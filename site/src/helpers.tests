@@ -124,7 +124,7 @@ pub fn aim_for(tab: BrowserTab, white: Int) {
   tab.click("Aim for this coat")
 }
 
-pub fn window_sizes() -> List<(Int, Int)> {
+fn window_sizes() -> List<(Int, Int)> {
   // These are phones and tablets, and then each side of the sizes at which the layout changes.
   var sizes: List<(Int, Int)> = [(320, 568), (568, 320), (667, 331), (1024, 768), (1024, 1366)]
   sizes.extend([(480, 800), (481, 800), (960, 1080), (961, 1080), (961, 577), (961, 576)])
@@ -136,6 +136,34 @@ pub fn window_sizes() -> List<(Int, Int)> {
   }
 
   sizes
+}
+
+// The part of the window from its top left corner to this point.
+pub fn box_to(right: F64, bottom: F64) -> BoundingBox {
+  BoundingBox { x: 0.0, y: 0.0, width: right, height: bottom }
+}
+
+// Gives the window each of many sizes, and lists all that `look` finds there beside that size.
+// `look` is given the screen's box.
+pub fn in_every_window<T: Owned>(
+  tab: BrowserTab,
+  look: fn(BoundingBox) -> List<T>,
+  also: List<(Int, Int)> = [],
+) -> List<(Text, T)> {
+  var found = List<(Text, T)>()
+  for (width, height) in window_sizes() + also {
+    tab.resize(width, height)
+    for finding in take look(box_to(F64(width), F64(height))) {
+      found.push(("{width} by {height}", finding))
+    }
+  }
+
+  found
+}
+
+// Names the checks that didn't pass.
+pub fn failed(checks: [(Str, Bool)]) -> List<Text> {
+  checks.filter(((_, has_passed)) => not has_passed).map(((name, _)) => Text(name))
 }
 
 pub fn holds(outer: BoundingBox, inner: BoundingBox) -> Bool {

@@ -1,7 +1,7 @@
 import test_tabs { BoundingBox, BrowserTab, becomes_true, css, wait }
 import ../helpers {
-  begun, every_fifth_tick, holds, middle_of, molt_for, scroll_page_to, text_of, touch_at,
-  white_count, window_sizes,
+  begun, box_to, every_fifth_tick, holds, in_every_window, middle_of, molt_for, scroll_page_to,
+  text_of, touch_at, white_count,
 }
 
 with test_tabs
@@ -82,20 +82,17 @@ test "the ending stays while the player taps on, and then one touch leaves it" {
   expect (tab.address() == "/") == (way_out == "Try this autumn again")
 }
 
-// Where the molt button is in each window, with the page at its top and at its foot.
-fn places_of_molt_button(tab: BrowserTab) -> List<(Text, BoundingBox)> {
-  var places = List<(Text, BoundingBox)>()
-  for (width, height) in window_sizes() {
-    tab.resize(width, height)
-    for down in [0.0, 9999.0] {
-      scroll_page_to(tab, down)
-      (bar, box) = (tab.bounding_box(css(".molt")), tab.bounding_box(css("#hold")))
-      places.push(("{width} by {height}, {down} down", box))
+// Where the molt button is, with the page at its top and at its foot.
+fn places_of_molt_button(tab: BrowserTab) -> List<BoundingBox> {
+  var places = List<BoundingBox>()
+  for down in [0.0, 9999.0] {
+    scroll_page_to(tab, down)
+    (bar, box) = (tab.bounding_box(css(".molt")), tab.bounding_box(css("#hold")))
+    places.push(box)
 
-      // This fails if anything lies over the button.
-      (x, y) = middle_of(box)
-      tab.point_at(css(".molt"), x - bar.x, y - bar.y)
-    }
+    // This fails if anything lies over the button.
+    (x, y) = middle_of(box)
+    tab.point_at(css(".molt"), x - bar.x, y - bar.y)
   }
 
   places
@@ -109,7 +106,7 @@ fn is_same_place(a: BoundingBox, b: BoundingBox) -> Bool {
 test "however an autumn ends, the molt button is still where it was, in any window" {
   set_time_limit(360s)
   tab = begun(device: :phone(390, 664))
-  during_play = places_of_molt_button(tab)
+  during_play = in_every_window(tab, _ => places_of_molt_button(tab))
 
   // She turns white at once, or else when she has no escapes left.
   for (escapes, headline) in [("3", "Caught on 8 November"), ("0", "She saw the winter in, just")] {
@@ -125,11 +122,11 @@ test "however an autumn ends, the molt button is still where it was, in any wind
     expect text_of(tab, "#headline") == headline
 
     // Even on the smallest phone, it comes with its headline and its buttons clear of the molt bar.
-    clear = BoundingBox { x: 0.0, y: 0.0, width: 320.0, height: tab.bounding_box(css(".molt")).y }
+    clear = box_to(320.0, tab.bounding_box(css(".molt")).y)
     expect tab.bounding_boxes(css(".ending :is(h2, button)")).all(box => holds(clear, box))
 
     var moved = List<Text>()
-    for i, (window, box) in places_of_molt_button(tab) {
+    for i, (window, box) in in_every_window(tab, _ => places_of_molt_button(tab)) {
       if not is_same_place(box, during_play[i].1) { moved.push(window) }
     }
 

@@ -1,8 +1,8 @@
 import random
 import test_tabs { BoundingBox, BrowserTab, becomes_true, css, wait }
 import ../helpers {
-  begun, come_up, every_tick, go_down, holds, molt_for, scroll_page_to, scrolled, shade_at,
-  shows_hawk, text_of, white_count, window_sizes,
+  begun, box_to, come_up, every_tick, go_down, holds, in_every_window, molt_for, scroll_page_to,
+  scrolled, shade_at, shows_hawk, text_of, white_count,
 }
 import ../rules/coat { Coat }
 import ../rules/season { Season }
@@ -41,8 +41,7 @@ test "a hawk's view says what its ring of dots is, and has room to on any screen
 }
 
 // Names what can't be seen whole, of the hawk's picture, its verdict and the molt button.
-fn out_of_sight(tab: BrowserTab, width: Int, height: Int) -> List<Text> {
-  screen = BoundingBox { x: 0.0, y: 0.0, width: F64(width), height: F64(height) }
+fn out_of_sight(tab: BrowserTab, screen: BoundingBox) -> List<Text> {
   veil = tab.bounding_box(css(".veil"))
   covers = tab.bounding_boxes(css(".molt, .notice"))
   var found = List<Text>()
@@ -73,7 +72,7 @@ test "a hawk's view is seen from the foot of the page, which stays where it was"
   if holds_button { go_down(tab, :finger) }
   wait(1600ms)
   expect text_of(tab, ".hawk-view h2") == "Unseen" and white_count(tab) == white_in_view
-  expect out_of_sight(tab, 320, 568) == []
+  expect out_of_sight(tab, box_to(320.0, 568.0)) == []
 
   while shows_hawk(tab) { wait(50ms) }
   expect place > 200.0 and scrolled(tab) == place
@@ -93,17 +92,21 @@ test "a hawk's picture and verdict are in sight in any window, wherever it's scr
   tab.press("p")
   expect text_of(tab, ".hawk-view h2") == "A narrow escape"
 
-  var rng = random.new(1), found = List<Text>()
-  for (width, height) in window_sizes() + [(568, 568), (640, 360), (667, 375), (844, 340)] {
-    tab.resize(width, height)
-    for down in [0, rng.between(1, 400), 9999] {
-      tab.scroll_by(css(".veil"), 0.0, F64(down))
-      scroll_page_to(tab, F64(down))
-      for part in out_of_sight(tab, width, height) {
-        found.push("{part} at {width} by {height}, {down} down")
+  var rng = random.new(1)
+  found = in_every_window(
+    tab,
+    screen => {
+      var unseen = List<Text>()
+      for down in [0, rng.between(1, 400), 9999] {
+        tab.scroll_by(css(".veil"), 0.0, F64(down))
+        scroll_page_to(tab, F64(down))
+        for part in out_of_sight(tab, screen) { unseen.push("{part}, {down} down") }
       }
-    }
-  }
+
+      unseen
+    },
+    also: [(568, 568), (640, 360), (667, 375), (844, 340)],
+  )
 
   expect found == []
 }
@@ -127,7 +130,7 @@ test "every hawk of an autumn is seen wherever the player has scrolled, and leav
     }
 
     if hawk % 4 == 0 { tab.press("p") }
-    expect out_of_sight(tab, width, height) == []
+    expect out_of_sight(tab, box_to(F64(width), F64(height))) == []
     if hawk % 4 == 0 { tab.tap("Resume") }
     if hawk % 3 == 0 { tab.tap("Go on") }
     expect becomes_true(5s, () => not shows_hawk(tab))

@@ -1,5 +1,5 @@
-import test_tabs { BoundingBox, BrowserTab, css, wait }
-import ../helpers { begun, holds, window_sizes }
+import test_tabs { BrowserTab, css, wait }
+import ../helpers { begun, failed, holds, in_every_window }
 
 with test_tabs
 
@@ -37,18 +37,17 @@ test "every dialog opens at its beginning with Close in sight, in any window" {
   tab = begun(device: :phone(390, 664))
   tab.set_reduced_motion(true)
   wait(21s)
-  var found = List<Text>()
-  for (width, height) in window_sizes() {
-    tab.resize(width, height)
+  found = in_every_window(tab, _ => {
     tab.click(opener)
     is_covered = tab.bounding_box(css("dialog footer")).overlaps(tab.bounding_box(beginning))
-    if is_covered or not shows(tab, beginning) {
-      found.push("its beginning at {width} by {height}")
-    }
+    unseen = failed([
+      ("its beginning", shows(tab, beginning) and not is_covered),
+      ("Close", shows(tab, "Close")),
+    ])
 
-    if not shows(tab, "Close") { found.push("Close at {width} by {height}") }
     tab.press("escape")
-  }
+    unseen
+  })
 
   expect found == []
 }
@@ -60,16 +59,13 @@ test "the welcome begins with its title in sight, in any window" {
   // A broken link adds a line to it.
   tab.visit("/?hill=0")
   tab.press("enter")
-  var found = List<Text>()
-  for (width, height) in window_sizes() {
-    tab.resize(width, height)
+  found = in_every_window(tab, screen => {
     tab.press("p")
     tab.click("Start over")
-    screen = BoundingBox { x: 0.0, y: 0.0, width: F64(width), height: F64(height) }
     (card, title) = (tab.bounding_box(css(".notice")), tab.bounding_box(css(".notice h2")))
-    if not holds(screen, title) or not holds(card, title) { found.push("{width} by {height}") }
     tab.press("enter")
-  }
+    failed([("the title", holds(screen, title) and holds(card, title))])
+  })
 
   expect found == []
 }

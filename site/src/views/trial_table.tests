@@ -1,6 +1,7 @@
 import test_tabs { BoundingBox, BrowserTab, becomes_true, css, wait }
 import ../helpers {
-  begun, holds, opened, slider, slider_reading, tap_times, text_of, white_count, window_sizes,
+  begun, failed, holds, in_every_window, opened, slider, slider_reading, tap_times, text_of,
+  white_count,
 }
 
 with test_tabs
@@ -169,19 +170,15 @@ test "as the window and the slider change, the table says that there's more just
 }
 
 // Says what's off the screen, cut off or too small to use.
-fn misfits(tab: BrowserTab, width: Int, height: Int) -> List<Text> {
-  tab.resize(width, height)
-  screen = BoundingBox { x: 0.0, y: 0.0, width: F64(width), height: F64(height) }
+fn misfits(tab: BrowserTab, screen: BoundingBox) -> List<Text> {
   dialog = tab.bounding_box(css(".trial"))
   controls = tab.bounding_boxes(css(".trial :is(canvas, input, button)"))
-  checks = [
+  failed([
     ("the dialog", holds(screen, dialog)),
     ("a width", not tab.overflows_horizontally(css("html, .trial, .trial :is(div, th, td)"))),
     ("a control", controls.all(box => holds(dialog, box))),
     ("the table", tab.bounding_box(css(scroller)).height >= 150.0),
-  ]
-
-  checks.filter(((_, fits)) => not fits).map(((part, _)) => "{part} at {width} by {height}")
+  ])
 }
 
 test "the trial fits every window that the page does, without scrolling sideways" {
@@ -190,12 +187,8 @@ test "the trial fits every window that the page does, without scrolling sideways
   tab.click("Aim for this coat")
   tab.click("Try a coat")
   expect tab.count(css(".trial button")) == 3
-  var found = List<Text>()
 
-  // The table turns on its side between the last two.
-  for (width, height) in window_sizes() + [(576, 900), (577, 900)] {
-    found.append(misfits(tab, width, height))
-  }
-
-  expect found == []
+  // The table turns on its side between these two.
+  turning: List<(Int, Int)> = [(576, 900), (577, 900)]
+  expect in_every_window(tab, screen => misfits(tab, screen), also: turning) == []
 }

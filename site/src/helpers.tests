@@ -1,5 +1,5 @@
 import random
-import test_tabs { BoundingBox, BrowserTab, css, open_blank_tab, wait }
+import test_tabs { BoundingBox, BrowserTab, becomes_true, css, open_blank_tab, wait }
 
 // A small window is quicker to paint, so it suits a long test that doesn't look at the layout.
 pub type Device = laptop | small_window | phone(width: Int, height: Int)
@@ -106,6 +106,22 @@ pub fn says_whitening(tab: BrowserTab) -> Bool {
 }
 
 pub fn shows_hawk(tab: BrowserTab) -> Bool { tab.count(css(".hawk-view")) == 1 }
+
+// Returns within a frame of this date appearing, such as "6 November, morning".
+pub fn play_until(tab: BrowserTab, when: Str) {
+  expect becomes_true(200s, () => text_of(tab, "#date") == when)
+}
+
+pub fn play_to_the_ending(tab: BrowserTab) {
+  expect becomes_true(150s, () => tab.count(css(".ending")) == 1)
+}
+
+// Taps this many times at once, and then holds Space from the morning of this day in November.
+pub fn tap_and_hold_from(tab: BrowserTab, taps: Int, day: Int) {
+  tap_times(tab, taps, 0s)
+  play_until(tab, "{day} November, morning")
+  tab.key_down("space")
+}
 
 pub const slider = "White patches"
 

@@ -1,4 +1,4 @@
-import test_tabs { css }
+import test_tabs { css, open_tab }
 import ../helpers { begun, failed, holds, in_every_window }
 
 with test_tabs
@@ -19,4 +19,13 @@ test "the welcome begins with its title in sight, in any window" {
   })
 
   expect found == []
+}
+
+test "the welcome keeps away from the summit" {
+  (seed, side) = each((1, "left"), (4, "right"), (7, "right"))
+  tab = open_tab("/?hill={seed}")
+  tab.resize(1280, 800)
+  (hill, card) = (tab.bounding_box(css("#hill")), tab.bounding_box(css(".notice")))
+  (left, right) = (card.x - hill.x, hill.x + hill.width - card.x - card.width)
+  expect (left == 16.0, right == 16.0) == (side == "left", side == "right")
 }

@@ -1,7 +1,7 @@
 import test_tabs { BoundingBox, BrowserTab, becomes_true, css, wait }
 import ../helpers {
-  begun, box_to, every_fifth_tick, holds, in_every_window, middle_of, molt_for, scroll_page_to,
-  text_of, touch_at, white_count,
+  begun, box_to, every_fifth_tick, holds, in_every_window, middle_of, molt_for, play_to_the_ending,
+  scroll_page_to, tap_and_hold_from, text_of, touch_at, white_count,
 }
 
 with test_tabs
@@ -58,6 +58,25 @@ test "a hare who molts in two stages sees the winter in, and the chart shows how
   expect text_of(tab, "#best") == "Your best here: unseen by 13 hawks, with 0 narrow escapes."
   tab.click("Another hillside")
   expect tab.count(css("#best")) == 0
+}
+
+// The first of these is README.md's example.
+test "an autumn that's tried again becomes the best only if it goes better" {
+  set_time_limit(360s)
+  tab = begun(device: :small_window)
+  for (taps, day, headline, totals, escapes_of_best) in [
+    (3, 17, "She saw the winter in", "12 | 3 | 1", "1 narrow escape"),
+    (0, 15, "She saw the winter in, just", "12 | 2 | 2", "1 narrow escape"),
+    (3, 15, "The ghost of the hillside", "12 | 4 | 0", "0 narrow escapes"),
+  ] {
+    tap_and_hold_from(tab, taps, day)
+    play_to_the_ending(tab)
+    tab.key_up("space")
+    expect text_of(tab, "#headline") == headline and text_of(tab, ".ending dd") == totals
+    expect text_of(tab, "#best") == "Your best here: unseen by 12 hawks, with {escapes_of_best}."
+    tab.click("Try this autumn again")
+    tab.click("Begin the autumn")
+  }
 }
 
 test "the ending stays while the player taps on, and then one touch leaves it" {
@@ -117,7 +136,7 @@ test "however an autumn ends, the molt button is still where it was, in any wind
     tab.press("f")
     expect becomes_true(150s, () => text_of(tab, "#escapes") == "{escapes} escapes left")
     tab.key_down("space")
-    expect becomes_true(150s, () => tab.count(css(".ending")) == 1)
+    play_to_the_ending(tab)
     tab.key_up("space")
     expect text_of(tab, "#headline") == headline
 

@@ -1,5 +1,5 @@
 import test_tabs { css, open_tab, wait }
-import ../helpers { begun, text_of }
+import ../helpers { begun, play_until, tap_and_hold_from, text_of }
 
 with test_tabs
 
@@ -24,4 +24,19 @@ test "the forecast moves on and narrows, and the snow arrives" {
   wait(16500ms)
   expect text_of(tab, ".days small") == "Now | 4 Nov | 5 Nov | 6 Nov | 7 Nov"
   expect text_of(tab, ".days strong") == "4 | 11–16 | 4–12 | 0–7 | 0–12"
+}
+
+test "the forecast runs out as winter comes" {
+  set_time_limit(240s)
+  tab = begun(device: :small_window)
+  tap_and_hold_from(tab, 3, 17)
+  play_until(tab, "22 November, morning")
+  expect text_of(tab, ".days :is(small, .winter)") == "Now | 23 Nov | 24 Nov | Winter"
+  expect text_of(tab, ".days strong") == "30 | 29–30 | 27–30"
+
+  // The top bar has room for the days that are left only in a wide window.
+  play_until(tab, "24 November, morning")
+  tab.resize(1280, 800)
+  expect text_of(tab, ".days :is(small, strong, .winter)") == "Now | 30 | Winter"
+  expect tab.is_visible("1 day to winter")
 }

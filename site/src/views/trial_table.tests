@@ -1,7 +1,7 @@
 import test_tabs { BoundingBox, BrowserTab, becomes_true, css, wait }
 import ../helpers {
-  begun, failed, holds, in_every_window, opened, slider, slider_reading, tap_times, text_of,
-  white_count,
+  begun, failed, holds, in_every_window, opened, play_until, slider, slider_reading, tap_times,
+  text_of, white_count,
 }
 
 with test_tabs
@@ -27,10 +27,6 @@ fn boulder(days_ahead: Int) -> Text { "tr:nth-child(2) td:nth-of-type({days_ahea
 
 fn at_boulder(tab: BrowserTab, days_ahead: Int) -> Text {
   text_of(tab, "{boulder(days_ahead)} :is({depths}, .verdicts, .glare)")
-}
-
-fn play_until(tab: BrowserTab, when: Str) {
-  expect becomes_true(150s, () => text_of(tab, "#date") == when)
 }
 
 test "a brown coat is set against now and the next four days" {

@@ -2,6 +2,7 @@
 // A browser wipes every canvas when it restarts its graphics. A page test can't make it do that.
 import { report } from "./support/cases.mjs"
 import { changed, withPictures } from "./support/pictures.mjs"
+import { walk } from "./support/screens.mjs"
 
 // These have the graphics process draw the canvases, on a GPU that's in software.
 const flags = [
@@ -9,14 +10,7 @@ const flags = [
   "--enable-gpu-rasterization",
 ]
 
-// Each of these runs in the page, and goes on from the one before.
-const stops = {
-  "the pause": () => pause(),
-  "a diary entry": () => press(".diary li button"),
-  "the trial": async () => { await press("dialog button"); await press("#try") },
-  "play": async () => { await press("dialog footer button"); await begin() },
-  "the next hawk": async () => { while (!showsHawk()) await wait(250) },
-}
+const stops = ["the pause", "a diary entry", "the trial", "play", "the next hawk"]
 
 async function restartGraphics(tab) {
   await tab.run(`window.restored = Promise.all([...document.querySelectorAll("canvas")].map(canvas => {
@@ -34,14 +28,11 @@ async function play(restartsAt) {
   const seen = {}
   await withPictures(async openTab => {
     const tab = await openTab()
-    await tab.resize(568, 320)  // A small window is quicker to paint, until the first hawk has passed.
-    await tab.run("load().then(begin).then(() => wait(20000))")
-    await tab.resize(1280, 800)
-    for (const [stop, steps] of Object.entries(stops)) {
-      await tab.run(`(${steps})()`)
+    await walk(tab, stops, async stop => {
+      await tab.resize(1280, 800)
       if (restartsAt.includes(stop)) await restartGraphics(tab)
       seen[stop] = await tab.run("wait(750).then(() => [pictures(), document.body.innerText])")
-    }
+    })
   }, flags)
   return seen
 }

@@ -3,10 +3,11 @@
 // order. Whichever it does, on whichever screen, every picture has to look as it did.
 import { report } from "./support/cases.mjs"
 import { changed, withPictures } from "./support/pictures.mjs"
+import { randomFrom } from "./support/random.mjs"
+import { walk } from "./support/screens.mjs"
 
 // This runs in the page. It gives the pictures after each of several wipes.
-async function wipeInTurn(seed) {
-  const below = limit => (seed = seed * 48271 % 2147483647) % limit
+async function wipeInTurn(below) {
   const onScreen = () => [...document.querySelectorAll("canvas")]
 
   // These are the canvases that the next frame is copied from.
@@ -43,31 +44,16 @@ async function wipeInTurn(seed) {
   return after
 }
 
-// Each of these runs in the page, and goes on from the one before.
-const screens = {
-  "the welcome": () => load(),
-  "a hawk's view": async () => {
-    await begin()
-    key("down", " ")
-    while (!showsHawk()) await wait(250)
-    pause()
-  },
-  "a diary entry": () => press(".diary li button"),
-  "the trial": async () => { await press("dialog button"); await press("#try") },
-  "the ending": async () => {
-    await press("dialog footer button")
-    await begin()
-    while (!document.querySelector(".ending")) await wait(250)
-  },
-  "another hillside": () => press(".ending button:not(.primary)"),
-}
+// Nothing moves on these, so their pictures can be compared from one wipe to the next.
+const stops = [
+  "the welcome", "a hawk's view", "a diary entry", "the trial", "the ending", "another hillside",
+]
 
 await withPictures(async openTab => {
   const tab = await openTab()
-  await tab.resize(568, 320)  // A small window is quicker to paint.
-  for (const [i, [screen, steps]] of Object.entries(screens).entries()) {
-    const before = await tab.run(`(${steps})().then(() => wait(750)).then(pictures)`)
-    const after = await tab.run(`(${wipeInTurn})(${i + 1})`)
-    report(`the pictures come back on ${screen}`, [...new Set(after.flatMap(each => changed(before, each)))])
-  }
+  await walk(tab, stops, async stop => {
+    const before = await tab.run("wait(750).then(pictures)")
+    const after = await tab.run(`(${wipeInTurn})((${randomFrom})(${stops.indexOf(stop) + 1}))`)
+    report(`the pictures come back on ${stop}`, [...new Set(after.flatMap(each => changed(before, each)))])
+  })
 })

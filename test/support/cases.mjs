@@ -58,16 +58,20 @@ export function report(title, faults) {
   if (faults.length > 0) process.exitCode = 1
 }
 
+function playInPage(tab, steps, ...items) {
+  return tab.run(`(${steps})(...${JSON.stringify(items)})`)
+}
+
 // Each case has a title, the white patches that she should have three seconds after its steps, and
-// those steps. They run in the page, in a new autumn, and are given the rest of the case's items.
-export async function runCases(cases) {
+// those steps, which `play` takes in a new autumn. By default they're a function that runs in the
+// page, and is given the rest of the case's items.
+export async function runCases(cases, play = playInPage) {
   await withSteps(async openTab => {
-    for (const [title, expected, steps, ...items] of cases) {
-      const play = `() => (${steps})(...${JSON.stringify(items)})`
+    for (const [title, expected, ...steps] of cases) {
       const tab = await openTab()
-      const count = await tab.run(
-        `load().then(begin).then(${play}).then(() => wait(3000)).then(whiteCount)`,
-      )
+      await tab.run("load().then(begin)")
+      await play(tab, ...steps)
+      const count = await tab.run("wait(3000).then(whiteCount)")
       await tab.close()
       report(title, count == expected ? [] : [`${count} white`])
     }

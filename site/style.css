@@ -93,7 +93,7 @@ button:not(.primary, .ghost, .plain, .link):hover { background: #44516a; }
 
 .outcome-unseen { --tone: var(--safe); }
 .outcome-second_look { --tone: var(--wary); }
-.outcome-chase, .outcome-escape, .outcome-caught { --tone: var(--danger); }
+.outcome-dive, .outcome-escape, .outcome-caught { --tone: var(--danger); }
 
 /* A veil lies over the whole hillside. */
 .veil {

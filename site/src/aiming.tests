@@ -27,7 +27,7 @@ test "an aim starts no molt, outlasts a pause, and ends a hold that reaches it" 
   expect white_count(tab) == 7
 }
 
-test "a hold stops at the aim when the days are hurrying" {
+test "a hold stops at the aim with Faster on" {
   tab = begun(device: :small_window, aim: 6)
   tab.press("f")
   tab.key_down("space")

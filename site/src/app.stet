@@ -60,7 +60,7 @@ fn press(event: KeyEvent) {
       if not event.repeat { play.take_back(event.time_stamp) }
     }
     "p" | "P" if not event.repeat => play.toggle_pause()
-    "f" | "F" if not event.repeat => play.toggle_hurry()
+    "f" | "F" if not event.repeat => play.toggle_faster()
     "t" | "T" if not event.repeat => trial.open()
     else => {}
   }

@@ -124,7 +124,7 @@ test "time spent holding counts toward the taps that are waiting" {
   expect white_count(tab) == 5
 }
 
-test "waiting taps are grown sooner when the days are hurrying" {
+test "waiting taps are grown sooner with Faster on" {
   tab = begun(frame_rate: every_tick)
   wait(1s)
   tab.press("f")

@@ -12,7 +12,7 @@ import ./sound
 const ticks_per_second = 20.0
 
 // The days go this much faster on request, or once she's all white and there's nothing to decide.
-const hurry = 2.5
+const faster_pace = 2.5
 
 // The bit for a mouse's left button, or for a finger or a pen that's touching.
 const main_button = 1
@@ -32,7 +32,7 @@ pub live can_take_back = @game.can_take_back(@frame_time)
 
 // This is made anew when a canvas has been wiped, so whatever is painted from it has to follow it.
 pub var scenery: Scenery? = none
-pub var is_hurrying = false
+pub var is_faster = false
 
 // How far the clock has got toward the next tick.
 pub var part_tick = 0.0
@@ -91,7 +91,7 @@ pub fn clear_aim() { @game.clear_aim() }
 pub fn start_over() {
   @game.start_over(hills.seed)
   @part_tick = 0.0
-  @is_hurrying = false
+  @is_faster = false
 }
 
 task follow_address {
@@ -115,7 +115,7 @@ pub fn toggle_pause() {
   if @phase == :paused { resume() } else { pause() }
 }
 
-pub fn toggle_hurry() { @is_hurrying = not @is_hurrying }
+pub fn toggle_faster() { @is_faster = not @is_faster }
 
 pub fn end_view() { @game.end_view() }
 
@@ -151,7 +151,7 @@ fn advance(seconds: F64) {
     hills.record(@autumn)
     @game.finish()
   } else {
-    pace = if @is_hurrying or @autumn.coat.is_all_white() { hurry } else { 1.0 }
+    pace = if @is_faster or @autumn.coat.is_all_white() { faster_pace } else { 1.0 }
     run_ticks(seconds * ticks_per_second * pace)
   }
 }

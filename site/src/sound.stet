@@ -47,7 +47,7 @@ pub fn hawk_passed(verdict: Verdict) {
   (loudness, heartbeats) = match verdict {
     :unseen => (0.015, 0)
     :second_look => (0.03, 2)
-    :chase => (0.06, 5)
+    :dive => (0.06, 5)
   }
 
   tone(:triangle, 2700.0, 1700.0, 1.2, loudness)

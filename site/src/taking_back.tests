@@ -94,7 +94,7 @@ test "after two seconds, neither the key nor the button takes a tap back" {
   expect white_after(tab, 2s) == 10
 }
 
-test "the two seconds are real ones when the days are hurrying" {
+test "the two seconds are real ones with Faster on" {
   (delay, white) = each((1900ms, 15), (2100ms, 16))
   tab = begun(device: :small_window, frame_rate: every_tick)
   wait(100ms)

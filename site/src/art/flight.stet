@@ -21,9 +21,9 @@ pub fn flight_at(autumn: Autumn, now: F64) -> Flight? {
     -ticks_to_arrive < now - F64(end_of(rest)) < ticks_to_leave
   })
 
-  is_chasing = autumn.passes.any(pass => pass.rest == rest and pass.sight.verdict() == :chase)
+  is_diving = autumn.passes.any(pass => pass.rest == rest and pass.sight.verdict() == :dive)
   hillside = autumn.season.hillside
-  if is_chasing { chase(hillside, rest, now) } else { glide(hillside, rest, now) }
+  if is_diving { dive(hillside, rest, now) } else { glide(hillside, rest, now) }
 }
 
 // It slows as it comes over her, and flies the way that she'll run next.
@@ -40,7 +40,7 @@ fn glide(hillside: Hillside, rest: Rest, now: F64) -> Flight {
 }
 
 // It drops onto her tail with its wings folded, misses, and climbs away.
-fn chase(hillside: Hillside, rest: Rest, now: F64) -> Flight {
+fn dive(hillside: Hillside, rest: Rest, now: F64) -> Flight {
   ticks = now - F64(end_of(rest))
   gliding = glide(hillside, rest, now)
   closeness = ease(ticks / 6.0) - ease((ticks - 14.0) / 16.0)

@@ -6,7 +6,7 @@ import ./hawk { Sight, Verdict }
 import ./season { Season, Seed }
 import ./weather { Depth }
 
-// She can outrun this many hawks, and the next one to chase her catches her.
+// She can outrun this many hawks, and the next one to dive catches her.
 pub const most_escapes = 3
 
 // A hawk that went over, and what it saw.
@@ -50,7 +50,7 @@ pub type Autumn {
     @passes.last() is some(pass) and is_dive(pass) and end_of(pass.rest) == @tick
   }
 
-pub spec fn is_dive(pass: Pass) -> Bool { pass.sight.verdict() == :chase }
+pub spec fn is_dive(pass: Pass) -> Bool { pass.sight.verdict() == :dive }
 pub spec fn dives_in(passes: [Pass]) -> Int { passes.count(pass => is_dive(pass)) }
 
 pub spec fn has_grown_to(passes: [Pass], tick: Tick, coat: Coat) -> Bool {
@@ -82,13 +82,13 @@ pub fn Autumn.count_of(self, verdict: Verdict) -> Int {
 pub fn Autumn.escapes(self) -> Int {
   claim result == dives_in(@passes) - if @is_caught() { 1 } else { 0 }
 
-  min(@count_of(:chase), most_escapes)
+  min(@count_of(:dive), most_escapes)
 }
 
 pub fn Autumn.is_caught(self) -> Bool {
   claim result == (dives_in(@passes) == 4)
 
-  @count_of(:chase) > most_escapes
+  @count_of(:dive) > most_escapes
 }
 
 // The fourth dive ends the autumn, and nothing else does until all 24 days have gone by.

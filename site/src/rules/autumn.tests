@@ -5,9 +5,9 @@ pub fn played(seed: Seed, wants_to_molt: fn(Autumn) -> Bool) -> Autumn {
   autumn
 }
 
-test "a hare who molts at once is caught by the fourth hawk that chases her" {
+test "a hare who molts at once is caught by the fourth hawk that dives at her" {
   autumn = played(1, _ => true)
-  expect autumn.is_caught() and autumn.count_of(:chase) == 4 and autumn.escapes() == 3
+  expect autumn.is_caught() and autumn.count_of(:dive) == 4 and autumn.escapes() == 3
   expect autumn.passes.last()?.rest == autumn.rest() and autumn.tick < last_tick
 }
 
@@ -31,7 +31,7 @@ test "the coat is noted as each rest ends" {
 
 test "she lives through three dives, and the autumn stops at the fourth" {
   var autumn = Autumn(1)
-  while autumn.count_of(:chase) < 4 {
+  while autumn.count_of(:dive) < 4 {
     expect not autumn.is_over() and not autumn.passes.any(pass => autumn.was_caught_in(pass))
     autumn.step(false)
   }

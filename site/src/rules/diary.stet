@@ -16,8 +16,8 @@ pub data Entry { when: Text, outcome: Outcome, story: Text, figures: Text }
 table outcome_of(verdict: Verdict, is_fatal: Bool) -> Outcome {
   :unseen      | _     => :unseen
   :second_look | _     => :second_look
-  :chase       | false => :escape
-  :chase       | true  => :caught
+  :dive        | false => :escape
+  :dive        | true  => :caught
 }
 
 pub fn entry_for(pass: Pass, is_fatal: Bool) -> Entry {
@@ -25,7 +25,7 @@ pub fn entry_for(pass: Pass, is_fatal: Bool) -> Entry {
   spec verdict = pass.sight.verdict()
   claim (result.outcome == :unseen) == (verdict == :unseen)
   claim (result.outcome == :second_look) == (verdict == :second_look)
-  claim (result.outcome == :caught) == (verdict == :chase and is_fatal)
+  claim (result.outcome == :caught) == (verdict == :dive and is_fatal)
   claim result.figures
     == "{pass.sight.glare()} of {pass.sight.exposed_count()} exposed patches stood out"
 

@@ -136,19 +136,19 @@ pub fn Sight.exposed_count(self) -> Int {
   patch_numbers.count(patch => is_exposed(patch, @place.shelter))
 }
 
-pub type Verdict = unseen | second_look | chase
+pub type Verdict = unseen | second_look | dive
 
 // How many patches have to stand out for each verdict.
 pub const glare_for_second_look = 4
-pub const glare_for_chase = 10
+pub const glare_for_dive = 10
 
 pub fn verdict_for(glare: Int) -> Verdict {
-  if glare >= glare_for_chase { return :chase }
+  if glare >= glare_for_dive { return :dive }
   if glare >= glare_for_second_look { :second_look } else { :unseen }
 }
 
 pub fn Sight.verdict(self) -> Verdict {
-  claim (result == :unseen) == (@glare() < 4) and (result == :chase) == (@glare() >= 10)
+  claim (result == :unseen) == (@glare() < 4) and (result == :dive) == (@glare() >= 10)
 
   verdict_for(@glare())
 }

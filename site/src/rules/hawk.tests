@@ -48,7 +48,7 @@ test "snow over the rest of the hill doesn't help a white hare on a bare spot" {
 }
 
 expect [3, 4, 9, 10].map(glare => verdict_for(glare))
-  == [:unseen, :second_look, :second_look, :chase]
+  == [:unseen, :second_look, :second_look, :dive]
 
 const readme: Str = embed "../../../README.md"
 

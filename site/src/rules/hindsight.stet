@@ -8,15 +8,15 @@ import ./season { Season }
 
 part proofs/real_play
 
-// How badly things went. One chase is worse than any number of second looks, and so on down.
-pub data Risk { chases: Int = 0, second_looks: Int = 0, glare: Int = 0 }
+// How badly things went. One dive is worse than any number of second looks, and so on down.
+pub data Risk { dives: Int = 0, second_looks: Int = 0, glare: Int = 0 }
 pub Risk is Ordered
 
 pub fn Risk.after(self, sight: Sight) -> Risk {
   claim result.harm() == @harm().plus(sight.glare())
 
   Risk {
-    chases: @chases + (if sight.verdict() == :chase { 1 } else { 0 }),
+    dives: @dives + (if sight.verdict() == :dive { 1 } else { 0 }),
     second_looks: @second_looks + (if sight.verdict() == :second_look { 1 } else { 0 }),
     glare: @glare + sight.glare(),
   }
@@ -25,7 +25,7 @@ pub fn Risk.after(self, sight: Sight) -> Risk {
 // How many patches to have white for each hawk, and what comes of that.
 pub data Plan { risk: Risk = Risk {}, white_counts: List<WhiteCount> = [] }
 
-pub spec fn Risk.harm(self) -> Harm { Harm { dives: @chases, looks: @second_looks, glare: @glare } }
+pub spec fn Risk.harm(self) -> Harm { Harm { dives: @dives, looks: @second_looks, glare: @glare } }
 
 // A plan for this many hawks, which can be followed and turns out as it says.
 pub spec fn Plan.is_true(self, season: Season, hawks: Int) -> Bool {

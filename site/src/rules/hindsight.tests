@@ -12,13 +12,13 @@ fn following(seed: Int, white_counts: [Int]) -> Autumn {
   played(seed, autumn => autumn.coat.white_count() < (white_counts.get(autumn.passes.size) else 0))
 }
 
-test "the plan can really be played, turns out as it says, and has no chase" {
+test "the plan can really be played, turns out as it says, and has no dive" {
   seed = each(1..=6)
   plan = safest_plan(Season(seed))
   autumn = following(seed, plan.white_counts)
   expect autumn.passes.map(pass => pass.sight.coat.white_count()) == plan.white_counts
   expect risk_of(autumn) == plan.risk
-  expect autumn.count_of(:chase) == 0 and autumn.passes.size == 16
+  expect autumn.count_of(:dive) == 0 and autumn.passes.size == 16
 }
 
 test "the play that the proof relies on comes to an end" {
@@ -28,7 +28,7 @@ test "the play that the proof relies on comes to an end" {
 
 test "in every season, the safest molt stays half changed for several hawks" (seed: Seed) {
   plan = safest_plan(Season(seed))
-  expect plan.risk.chases == 0 and plan.white_counts.count(white => 10 <= white <= 30) >= 3
+  expect plan.risk.dives == 0 and plan.white_counts.count(white => 10 <= white <= 30) >= 3
 }
 
 test "changing the plan for one hawk never makes it safer" {

@@ -31,9 +31,9 @@ pub type Season {
 pub fn Season.new(seed: Seed) -> Season uses nothing {
   claim result.seed == seed
 
-  // Its safest molt has no chase, and is half changed for at least three hawks.
+  // Its safest molt has no dive, and is half changed for at least three hawks.
   spec plan = hindsight.safest_plan(result)
-  claim plan.risk.chases == 0 and plan.white_counts.count(white => 10 <= white <= 30) >= 3
+  claim plan.risk.dives == 0 and plan.white_counts.count(white => 10 <= white <= 30) >= 3
 
   // About one season in six is worth playing, so this soon finds one.
   var rng = random.new(seed)
@@ -43,12 +43,12 @@ pub fn Season.new(seed: Seed) -> Season uses nothing {
   }
 }
 
-// The safest molt has to get past every hawk without a chase, and past most of them unseen. It also
+// The safest molt has to get past every hawk without a dive, and past most of them unseen. It also
 // has to spend some time half changed, so that waiting for winter isn't all there is to it.
 fn is_worth_playing(season: Season) -> Bool {
   plan = hindsight.safest_plan(season)
   half_changed = plan.white_counts.count(white => 10 <= white <= 30)
-  plan.risk.chases == 0 and plan.risk.second_looks <= 5 and half_changed >= 3
+  plan.risk.dives == 0 and plan.risk.second_looks <= 5 and half_changed >= 3
 }
 
 fn roll(seed: Seed, edit rng: Rng) -> Season {

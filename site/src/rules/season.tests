@@ -2,9 +2,17 @@ import codec
 import sha256
 import ./body { patch_count }
 import ./calendar { day_count, end_of, last_tick, rest_count }
+import ./hawk { Verdict }
 import ./hillside { Spot, columns, rows }
 
 fn digest(story: Str) -> Text { codec.hex(sha256.sha256(story)[..6]) }
+
+// The fingerprints were taken with these words, so they stay, whatever the verdicts are named.
+table word_for(verdict: Verdict) -> Str {
+  :unseen      => "unseen"
+  :second_look => "second_look"
+  :dive        => "chase"
+}
 
 // Sums up a season's snow, its hawks, and what each hawk makes of every coat.
 fn fingerprint(seed: Seed) -> Text {
@@ -14,7 +22,7 @@ fn fingerprint(seed: Seed) -> Text {
   for rest in season.hawk_rests {
     for white in 0..=patch_count {
       sight = season.sight_at(end_of(rest), Coat.with_white(white))
-      story.add("{rest} {sight.place.shelter.name} {sight.glare()} {sight.verdict().name} ")
+      story.add("{rest} {sight.place.shelter.name} {sight.glare()} {word_for(sight.verdict())} ")
     }
   }
 

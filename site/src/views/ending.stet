@@ -17,10 +17,10 @@ fn headline(autumn: Autumn) -> Text {
   }
 }
 
-// Every season that's dealt has a plan with no chase in it.
+// Every season that's dealt has a plan with no dive in it.
 fn hindsight_on(autumn: Autumn, plan: Plan) -> Text {
   unseen = hawk_count - plan.risk.second_looks
-  if autumn.count_of(:chase) == 0 and autumn.count_of(:unseen) == unseen {
+  if autumn.count_of(:dive) == 0 and autumn.count_of(:unseen) == unseen {
     return "Even with hindsight, she couldn't have done better."
   }
 

@@ -7,7 +7,7 @@ import ../play
 import ../rules/autumn { Pass }
 import ../rules/calendar { end_of, rests_per_day }
 import ../rules/diary { entry_for }
-import ../rules/hawk { glare_for_chase, glare_for_second_look }
+import ../rules/hawk { glare_for_dive, glare_for_second_look }
 
 pub view HawkView(pass: Pass, children: view()) {
   var canvas: HTMLCanvasElement? = none
@@ -56,10 +56,10 @@ pub view HawkView(pass: Pass, children: view()) {
 // A notch for each patch that stood out, against the numbers that change a hawk's mind.
 view Gauge(glare: Int) {
   <div class="gauge" aria-hidden="true">
-    for notch in 1..=glare_for_chase + 5 {
+    for notch in 1..=glare_for_dive + 5 {
       <i class.lit={notch <= glare}>
         if notch == glare_for_second_look { <span>"{notch}: it looks"</span> }
-        if notch == glare_for_chase { <span>"{notch}: it dives"</span> }
+        if notch == glare_for_dive { <span>"{notch}: it dives"</span> }
       </i>
     }
   </div>

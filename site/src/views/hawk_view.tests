@@ -223,7 +223,7 @@ test "every hawk's verdict is the same in its view, the round, the diary and the
 
   expect becomes_true(10s, () => text_of(tab, "#headline") == ending)
   expect text_of(tab, ".ending dd") == totals
-  chart = ["unseen", "second_look", "chase"].map(name => tab.count(css(".hawk.outcome-{name}")))
+  chart = ["unseen", "second_look", "dive"].map(name => tab.count(css(".hawk.outcome-{name}")))
   expect chart == marks
 
   // The ending hasn't changed what's said of any hawk.

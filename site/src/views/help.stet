@@ -1,6 +1,6 @@
 // The rules, in the player's words.
 import ../rules/autumn { most_escapes }
-import ../rules/hawk { glare_for_chase, glare_for_second_look }
+import ../rules/hawk { glare_for_dive, glare_for_second_look }
 import ./modal { Reading }
 
 pub view Help(on.close) {
@@ -39,7 +39,7 @@ pub view Help(on.close) {
       <dt>"Fool the hawks"</dt>
       <dd>
         "A hawk compares each exposed patch with the nearest part of a ring of ground around her. "
-        "If {glare_for_second_look} stand out it looks again, and if {glare_for_chase} do it dives. "
+        "If {glare_for_second_look} stand out it looks again, and if {glare_for_dive} do it dives. "
         "She has the strength for {most_escapes} escapes, and the next dive catches her."
       </dd>
     </dl>

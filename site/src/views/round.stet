@@ -10,7 +10,7 @@ import ./stage
 pub table advice_for(verdict: Verdict) -> Str {
   :unseen      => "Hidden"
   :second_look => "Risky"
-  :chase       => "Danger"
+  :dive        => "Danger"
 }
 
 pub view Round() {

@@ -47,10 +47,10 @@ pub view TopBar() {
       <button
         class="ghost icon"
         aria-label="Faster"
-        aria-pressed={play.is_hurrying}
+        aria-pressed={play.is_faster}
         data-tip="Faster"
         data-tip-keys="F"
-        on.click={play.toggle_hurry()}
+        on.click={play.toggle_faster()}
       >
         <Icon name={icons.fast_forward}/>
       </button>

@@ -28,7 +28,7 @@ pub proof fn no_play_beats_the_plan(autumn: Autumn, plan: Plan) {
   play_is_a_molt(autumn, 16)
 }
 
-// On every hillside, a hare who follows the safest plan sees the winter in, and is never chased.
+// On every hillside, a hare who follows the safest plan sees the winter in, with no dive.
 pub fn play_safely(seed: Seed) -> Autumn {
   claim result.season.seed == seed and result.tick == last_tick and dives_in(result.passes) == 0
   claim molt_in(result.passes) == safest_plan(result.season).white_counts

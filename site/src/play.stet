@@ -4,9 +4,9 @@ import ./art/picture
 import ./art/scene { Scenery }
 import ./hills
 import ./rules/autumn { Pass }
-import ./rules/button { Holder, Millis }
 import ./rules/coat { WhiteCount }
 import ./rules/game { Game }
+import ./rules/presses { Holder, Millis }
 import ./sound
 
 const ticks_per_second = 20.0

@@ -1,11 +1,11 @@
 // All that the page's handlers and its clock can do to an autumn.
 import ./autumn { Autumn, Pass }
 import ./body { PatchNumber }
-import ./button { Button, Holder, Millis }
+import ./button { Button }
 import ./calendar { end_of }
 import ./coat { WhiteCount, full_growth }
+import ./presses { Holder, Millis, Press }
 import ./season { Seed }
-import ./taps { Tap }
 
 pub type Phase = ready | playing | paused | over
 
@@ -39,7 +39,7 @@ pub type Game {
   claim every method except [take_back, pause, finish, start_over] {
     @promised() >= old @promised()
   }
-  claim if @phase != :playing { @button.taps.all.is_empty() }
+  claim if @phase != :playing { @button.presses.all.is_empty() }
   // Only a press holds the button down, so she stops once every press has been let go.
   claim every method except [press] {
     every holder: Holder {
@@ -90,7 +90,7 @@ spec fn Game.promised(self) -> Int { @button.promised(@autumn.coat) }
 // The same, but counting any taps too many for a whole coat.
 spec fn Game.asked(self) -> Int { @button.asked(@autumn.coat) }
 
-spec fn Game.latest_tap(self) -> Tap? { @button.taps.all.last() }
+spec fn Game.latest_press(self) -> Press? { @button.presses.all.last() }
 
 // How many of the promised patches have yet to turn.
 pub fn Game.waiting(self) -> WhiteCount {
@@ -100,13 +100,14 @@ pub fn Game.waiting(self) -> WhiteCount {
   @button.waiting(@autumn.coat)
 }
 
-spec fn Game.is_held_by(self, holder: Holder) -> Bool { @button.is_held_by(holder) }
+spec fn Game.is_held_by(self, holder: Holder) -> Bool { @button.presses.is_held_by(holder) }
 
 pub fn Game.press(edit self, holder: Holder, now: Millis) {
   spec counts = old @phase == :playing and not old @is_viewing
   claim @promised() == min(old @promised() + if counts { 1 } else { 0 }, 40)
   claim if counts {
-    @asked() == old @asked() + 1 and @latest_tap() == Tap { down_at: now, holder }
+    @asked() == old @asked() + 1
+      and @latest_press() == Press { stage: :holding(holder), down_at: now }
   }
 
   claim @is_molting() == (@phase == :playing)
@@ -125,7 +126,7 @@ pub fn Game.click(edit self, is_bare: Bool, now: Millis) {
     and not (old @button).awaits_click(now)
   claim @promised() == min(old @promised() + if counts { 1 } else { 0 }, 40)
   claim if counts {
-    @asked() == old @asked() + 1 and @latest_tap() == Tap { down_at: now, holder: none }
+    @asked() == old @asked() + 1 and @latest_press() == Press { stage: :up, down_at: now }
   }
 
   claim if not counts { @is_molting() == old @is_molting() }
@@ -152,17 +153,17 @@ pub fn Game.release_keys(edit self) {
 }
 
 pub fn Game.can_take_back(self, now: Millis) -> Bool {
-  spec is_recent = @latest_tap() is some(tap) and now <= tap.down_at + 2000
-  spec is_pressed = any holder: Holder { @button.is_down(holder) }
+  spec is_recent = @latest_press() is some(press) and now <= press.down_at + 2000
+  spec is_pressed = any holder: Holder { @button.presses.is_down(holder) }
   claim result == (is_recent and not is_pressed and @promised() > @autumn.coat.white_count())
 
   @button.can_take_back(@autumn.coat, now)
 }
 
 pub fn Game.take_back(edit self, now: Millis) {
-  spec before = old @button.taps.all
+  spec before = old @button.presses.all
   claim if old @can_take_back(now) {
-    @asked() == old @asked() - 1 and @button.taps.all == before[..before.size - 1]
+    @asked() == old @asked() - 1 and @button.presses.all == before[..before.size - 1]
   } else {
     identical(self, old self)
   }
@@ -256,7 +257,7 @@ pub fn Game.step(edit self) {
   @is_viewing = @autumn.passes.size > hawks
   if @aim == @autumn.coat.white_count() {
     @aim = none
-    @button.end_presses()
+    @button.reach_aim()
   }
 }
 
@@ -276,7 +277,7 @@ pub fn a_press_and_its_click_count_once(
   game.press(holder, down)
   for _ in 0..ticks_held {
     invariant if game.phase == :playing {
-      game.button.is_down(holder) and game.button.awaits_click(down)
+      game.button.presses.is_down(holder) and game.button.awaits_click(down)
     }
 
     game.step()

@@ -2,7 +2,7 @@ import random
 import ./game { Game }
 
 // A slow model of tapping and taking back, in which each press keeps its own fur and its own patch.
-data Press {
+data ModelPress {
   down_at: Int,
   holder: Holder?,
   has_counted: Bool,
@@ -11,7 +11,7 @@ data Press {
   has_turned: Bool = false,
 }
 
-data Model { presses: List<Press> = [], fur: Int = 0 }
+data Model { presses: List<ModelPress> = [], fur: Int = 0 }
 
 fn Model.is_down(self, holder: Holder) -> Bool { @presses.any(press => press.holder == holder) }
 
@@ -56,14 +56,14 @@ fn move(edit game: Game, edit model: Model, holder: Holder, choice: Int, now: Mi
   match choice {
     0..=14 => if not model.is_down(holder) {
       game.press(holder, now)
-      model.presses.push(Press { down_at: now, holder, has_counted: is_running })
+      model.presses.push(ModelPress { down_at: now, holder, has_counted: is_running })
     }
     15..=19 => {
       // The first click is a mouse's, so the bare one can't be taken for a press's own.
       game.click(false, now)
       game.click(true, now)
       if is_running {
-        model.presses.push(Press { down_at: now, holder: none, has_counted: true })
+        model.presses.push(ModelPress { down_at: now, holder: none, has_counted: true })
       }
     }
     20..=54 => {

@@ -14,9 +14,6 @@ const ticks_per_second = 20.0
 // The days go this much faster on request, or once she's all white and there's nothing to decide.
 const faster_pace = 2.5
 
-// The bit for a mouse's left button, or for a finger or a pen that's touching.
-const main_button = 1
-
 // This is changed only by its methods, which are what the game's claims are about.
 var game = Game(hills.seed)
 pub live autumn = @game.autumn
@@ -40,50 +37,14 @@ pub var part_tick = 0.0
 // How much longer the hawk's view will be on show.
 var seconds_of_view = 0.0
 
-fn millis(time_stamp: F64) -> Millis { time_stamp.to_int_clamped(0) }
+// The browser gives the times of events and frames as floats.
+pub fn millis(time_stamp: F64) -> Millis { time_stamp.to_int_clamped(0) }
 
-pub fn is_shortcut(event: KeyEvent) -> Bool { event.ctrl or event.meta or event.alt }
-
-// A key is known by its code, since its name can change while it's down. On a Mac, Option turns
-// Space into a no-break space.
-pub fn hold_key(event: KeyEvent) {
-  // No key is held under Command, which would hide its release.
-  claim before Game.press(holder: holder) { holder == :key(event.code) and not event.meta }
-  claim Game.press.calls.size <= if event.repeat { 0 } else { 1 }
-
-  if event.repeat or is_shortcut(event) { return }
-  @game.press(:key(event.code), millis(event.time_stamp))
-}
-
-pub fn release_key(event: KeyEvent) {
-  claim Game.release(holder: Holder.key(event.code)) called
-
-  @game.release(:key(event.code), millis(event.time_stamp))
-}
-
-pub fn hold_pointer(event: PointerEvent) {
-  claim before Game.press(holder: holder) { holder == :pointer(event.id) }
-
-  if event.button == 0 { @game.press(:pointer(event.id), millis(event.time_stamp)) }
-}
-
-pub fn release_pointer(event: PointerEvent) {
-  claim Game.release(holder: Holder.pointer(event.id)) called
-
-  @game.release(:pointer(event.id), millis(event.time_stamp))
-}
-
-// Only a mouse's last button sends pointerup. The others come up in a move, which has a bit for
-// each button that's still down.
-pub fn release_pointer_if_up(event: PointerEvent) {
-  pointer = browser.event_of(event.handle)?.as<browser.PointerEvent>()
-    else panic("a move is a pointer's event")
-  if (pointer.buttons & main_button) == 0 { release_pointer(event) }
-}
-
+pub fn press(holder: Holder, now: Millis) { @game.press(holder, now) }
+pub fn release(holder: Holder, now: Millis) { @game.release(holder, now) }
 pub fn release_keys() { @game.release_keys() }
-pub fn click(is_bare: Bool, time_stamp: F64) { @game.click(is_bare, millis(time_stamp)) }
-pub fn take_back(time_stamp: F64) { @game.take_back(millis(time_stamp)) }
+pub fn click(is_bare: Bool, now: Millis) { @game.click(is_bare, now) }
+pub fn take_back(now: Millis) { @game.take_back(now) }
 
 pub fn aim_for(white: WhiteCount) { @game.aim_for(white) }
 pub fn clear_aim() { @game.clear_aim() }
@@ -118,16 +79,6 @@ pub fn toggle_pause() {
 pub fn toggle_faster() { @is_faster = not @is_faster }
 
 pub fn end_view() { @game.end_view() }
-
-// A key is never reported if it's let go in another window, under the browser's menu or in a drag.
-task pause_when_left {
-  // A long touch on the molt button asks for the menu too, but the button prevents it.
-  window.on_contextmenu(event => if not event.default_prevented { pause() })
-  loop {
-    await Window.wait_for(["blur", "dragstart"])
-    pause()
-  }
-}
 
 task keep_time {
   run while @phase == :playing

@@ -1,4 +1,5 @@
 // The one control that changes the coat, and a picture and a meter of how far that has got.
+import ../controls
 import ../play
 import ../rules/body { Part, patch_count, patches }
 import ../rules/coat { Coat, WhiteCount }
@@ -69,7 +70,7 @@ view TakeBackButton() {
     // A tooltip would cover the meter or the molt button, so the help names the key.
     aria-keyshortcuts="Backspace"
     aria-disabled={not play.can_take_back}
-    on.click={play.take_back(event.time_stamp)}
+    on.click={play.take_back(play.millis(event.time_stamp))}
     // Enter would click again at each repeat.
     on.keydown={if event.key == "Enter" and event.repeat { event.prevent_default() }}
     // A long touch asks for the browser's menu, which would pause.
@@ -90,19 +91,18 @@ view HoldButton() {
     aria-label="Hold to molt"
     disabled={play.phase != :playing}
     aria-disabled={@turning is none}
-    on.pointerdown={play.hold_pointer(event)}
+    on.pointerdown={controls.press_pointer(event)}
     // With a handler for moves, the button still hears of a release that happens outside it.
-    on.pointermove={play.release_pointer_if_up(event)}
-    on.pointerup={play.release_pointer(event)}
-    on.pointercancel={play.release_pointer(event)}
+    on.pointermove={controls.release_pointer_if_up(event)}
+    on.pointerup={controls.release_pointer(event)}
+    on.pointercancel={controls.release_pointer(event)}
     on.contextmenu={event.prevent_default()}
     on.keydown={
       if event.key != "Enter" { return }
       event.prevent_default()
-      play.hold_key(event)
+      controls.press_key(event)
     }
-    // A screen reader or voice control sends a bare click, whose count is 0.
-    on.click={play.click(event.click_count == 0, event.time_stamp)}
+    on.click={controls.click(event)}
   >
     if @turning is some(part) {
       <strong>"Hold to molt"</strong>

@@ -1,6 +1,7 @@
 // The Changing Coat, a game about when a hare should turn white.
 import widgets/toasts
 import widgets/tooltips
+import ./clock
 import ./controls
 import ./hills
 import ./play
@@ -25,8 +26,9 @@ claim never uses controls.press_key except [controls.key_down, molt.HoldButton]
 claim never uses controls.press_pointer except [molt.HoldButton]
 claim never uses Game.click except [molt.HoldButton]
 
-// Only the clock can let time go by.
-claim never uses Game.step except [play.keep_time]
+// Only the clock can let time go by, or bring on the ending.
+claim never uses Game.step except [clock.keep_time]
+claim never uses Game.finish except [clock.keep_time]
 
 // A brown coat comes only from "Start over", "Try this autumn again" or a change of hillside.
 claim never uses Game.start_over except [cards.Paused, Ending, play.follow_address]

@@ -1,5 +1,6 @@
 // Turns what the keyboard, the mouse and fingers do into moves in the game.
 import browser
+import ./clock
 import ./play { millis }
 import ./rules/game { Game }
 import ./rules/presses { Holder }
@@ -32,7 +33,7 @@ pub fn key_down(event: KeyEvent) {
       if not event.repeat { play.take_back(millis(event.time_stamp)) }
     }
     "p" | "P" if not event.repeat => play.toggle_pause()
-    "f" | "F" if not event.repeat => play.toggle_faster()
+    "f" | "F" if not event.repeat => clock.toggle_faster()
     "t" | "T" if not event.repeat => trial.open()
     else => {}
   }

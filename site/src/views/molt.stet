@@ -1,4 +1,5 @@
 // The one control that changes the coat, and a picture and a meter of how far that has got.
+import ../clock
 import ../controls
 import ../play
 import ../rules/body { Part, patch_count, patches }
@@ -64,12 +65,14 @@ view Meter(coat: Coat, waiting: WhiteCount, aim: WhiteCount?) {
 view TakeBackButton() {
   claim never uses Game.pause
 
+  live can_take_back = play.can_take_back(clock.frame_time)
+
   <button
     id="take-back"
     class="small"
     // A tooltip would cover the meter or the molt button, so the help names the key.
     aria-keyshortcuts="Backspace"
-    aria-disabled={not play.can_take_back}
+    aria-disabled={not @can_take_back}
     on.click={play.take_back(play.millis(event.time_stamp))}
     // Enter would click again at each repeat.
     on.keydown={if event.key == "Enter" and event.repeat { event.prevent_default() }}

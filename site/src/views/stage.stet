@@ -3,6 +3,7 @@ import browser
 import ../art/land
 import ../art/scene { Frame }
 import ../art/sketch { Pen }
+import ../clock
 import ../play
 
 // The outline of today's snow. Tracing it is slow, so that's done only when the snow has changed.
@@ -44,7 +45,7 @@ fn animate(canvas: HTMLCanvasElement) {
     }
 
     top = fit(canvas, pen)
-    now = F64(play.autumn.tick) + play.part_tick
+    now = F64(play.autumn.tick) + clock.part_tick
     scenery.draw(pen, play.autumn, Frame { now, seconds, top, snow: @snow })
   }
 }

@@ -2,6 +2,7 @@
 import browser
 import icons { Icon }
 import widgets/toasts
+import ../clock
 import ../hills
 import ../play
 import ../rules/autumn { most_escapes }
@@ -47,10 +48,10 @@ pub view TopBar() {
       <button
         class="ghost icon"
         aria-label="Faster"
-        aria-pressed={play.is_faster}
+        aria-pressed={clock.is_faster}
         data-tip="Faster"
         data-tip-keys="F"
-        on.click={play.toggle_faster()}
+        on.click={clock.toggle_faster()}
       >
         <Icon name={icons.fast_forward}/>
       </button>

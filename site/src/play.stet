@@ -1,6 +1,4 @@
 // The game that's being played. The controls and the clock change it through the functions here.
-import ./art/picture
-import ./art/scene { Scenery }
 import ./hills
 import ./rules/coat { WhiteCount }
 import ./rules/game { Game }
@@ -16,9 +14,6 @@ pub live waiting = @game.waiting()
 pub live aim = @game.aim
 
 pub fn can_take_back(now: Millis) -> Bool { @game.can_take_back(now) }
-
-// This is made anew when a canvas has been wiped, so whatever is painted from it has to follow it.
-pub var scenery: Scenery? = none
 
 // The browser gives the times of events and frames as floats.
 pub fn millis(time_stamp: F64) -> Millis { time_stamp.to_int_clamped(0) }
@@ -38,14 +33,6 @@ task follow_address {
   restart on hills.seed
 
   if hills.seed != @autumn.season.seed { start_over() }
-}
-
-task paint_scenery {
-  restart on @autumn.season.seed, picture.wipes
-
-  // Dozens of canvases come back at once, and one new scenery does for them all.
-  if picture.wipes > 0 { _ = await Window.next_frame() }
-  @scenery = Scenery(@autumn.season)
 }
 
 pub fn resume() { @game.resume() }

@@ -8,7 +8,7 @@
 figure { display: grid; justify-items: center; gap: 0.6rem; margin: 0; }
 figcaption { margin: 0; color: var(--faint); font-size: 0.85rem; line-height: 1.2; text-align: center; text-wrap: balance; }
 
-canvas {
+.picture {
   width: 100%;
   height: auto;
   border-radius: 50%;
@@ -16,7 +16,7 @@ canvas {
 }
 
 /* Over the hillside, the picture leaves room for its caption. */
-:global(.veil) canvas { max-width: calc(100cqh - 6.5rem); }
+:global(.veil) .picture { max-width: calc(100cqh - 6.5rem); }
 
 .words { display: flex; flex-direction: column; align-items: start; gap: 0.6rem; }
 
@@ -25,7 +25,7 @@ canvas {
 :global(.veil) .story { overflow-y: auto; }
 
 /* In a dialog, the picture leaves room for its caption and for "Close". */
-:global(dialog) canvas { max-width: calc(100dvh - 12rem); }
+:global(dialog) .picture { max-width: calc(100dvh - 12rem); }
 :global(dialog) .hawk-view { margin-bottom: 0.75rem; }
 
 h2 { color: var(--tone); font-size: clamp(1.25rem, 2.8vw, 2.4rem); line-height: 1.05; }
@@ -51,7 +51,7 @@ h2 { color: var(--tone); font-size: clamp(1.25rem, 2.8vw, 2.4rem); line-height: 
   .gauge { gap: 2px; }
   figure { gap: 0.4rem; }
   figcaption { font-size: 0.72rem; }
-  canvas { width: 88%; }
+  .picture { width: 88%; }
 
   /* Over the hillside there's no room for the story, but it's in the diary. */
   :global(.veil) .story { display: none; }

@@ -8,16 +8,12 @@ import ../rules/autumn { Pass }
 import ../rules/calendar { end_of, rests_per_day }
 import ../rules/diary { entry_for }
 import ../rules/hawk { glare_for_dive, glare_for_second_look }
+import ./painting { Easel, Painting }
 
 pub view HawkView(pass: Pass, children: view()) {
-  var canvas: HTMLCanvasElement? = none
   live entry = entry_for(pass, play.autumn.was_caught_in(pass))
 
-  task paint {
-    restart on @canvas, pass, play.scenery
-
-    pen = @canvas?.get_context("2d") else return
-    scenery = play.scenery else return
+  fn paint(easel: Easel) {
     hillside = play.autumn.season.hillside
     depth = play.autumn.season.weather.depth_at(end_of(pass.rest))
     picture = Closeup {
@@ -27,19 +23,21 @@ pub view HawkView(pass: Pass, children: view()) {
       snowiness: snowiness_at(hillside, pass.sight.place, depth),
     }
 
-    picture.draw_for_hawk(pen, scenery)
+    picture.draw_for_hawk(easel.pen, easel.scenery)
   }
 
   <div class="hawk-view outcome-{@entry.outcome.name}">
     <figure>
-      <canvas
+      <Painting
         key={pass.rest}
+        subject={pass}
+        class="picture"
         width="720"
         height="720"
         role="img"
         aria-label="The hare {pass.sight.place.shelter.place}, as the hawk saw her"
-        on.mount={@canvas = element}
-      ></canvas>
+        on.paint={paint(value)}
+      />
       <figcaption>"The ring of dots is the ground that the hawk compares her with."</figcaption>
     </figure>
     <div class="words">

@@ -15,12 +15,12 @@ li {
 li[aria-current="true"] { background: #ffffff12; }
 li > div { display: grid; }
 small { font-size: 0.8rem; }
-canvas { width: 4rem; height: 4rem; border-radius: 8px; }
+.thumbnail { width: 4rem; height: 4rem; border-radius: 8px; }
 
 .advice { text-align: right; white-space: nowrap; font-variant-numeric: tabular-nums; }
 .advice strong { color: var(--tone); }
 
 @media (max-width: 36rem) {
   li { padding-block: 0.15rem; }
-  canvas { width: 2.6rem; height: 2.6rem; }
+  .thumbnail { width: 2.6rem; height: 2.6rem; }
 }

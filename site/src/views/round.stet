@@ -5,6 +5,7 @@ import ../art/scene { snowiness_at }
 import ../play
 import ../rules/hawk { Verdict }
 import ../rules/prospects { Prospect, prospects }
+import ./painting { Easel, Painting }
 import ./stage
 
 pub table advice_for(verdict: Verdict) -> Str {
@@ -46,18 +47,19 @@ view Place(prospect: Prospect) {
 }
 
 view Thumbnail(prospect: Prospect) {
-  var canvas: HTMLCanvasElement? = none
-
-  task paint {
-    restart on @canvas, prospect.sight, stage.snow, play.scenery
-
-    pen = @canvas?.get_context("2d") else return
-    scenery = play.scenery else return
+  fn paint(easel: Easel) {
     (sight, depth) = (prospect.sight, play.autumn.snow_depth())
     snowiness = snowiness_at(play.autumn.season.hillside, sight.place, depth)
     picture = Closeup { sight, stop: prospect.stop, snow: stage.snow, snowiness }
-    picture.draw(pen, scenery, 176.0)
+    picture.draw(easel.pen, easel.scenery, 176.0)
   }
 
-  <canvas width="140" height="140" aria-hidden="true" on.mount={@canvas = element}></canvas>
+  <Painting
+    subject={(copy prospect.sight, stage.snow)}
+    class="thumbnail"
+    width="140"
+    height="140"
+    aria-hidden="true"
+    on.paint={paint(value)}
+  />
 }

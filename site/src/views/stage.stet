@@ -5,6 +5,7 @@ import ../art/scene { Frame }
 import ../art/sketch { Pen }
 import ../clock
 import ../play
+import ./painting
 
 // The outline of today's snow. Tracing it is slow, so that's done only when the snow has changed.
 pub var snow = Path2D()
@@ -35,7 +36,7 @@ fn animate(canvas: HTMLCanvasElement) {
   pen = canvas.get_context("2d", alpha: false) else return
   loop {
     frame_time = await Window.next_frame()
-    scenery = play.scenery else continue
+    scenery = painting.scenery else continue
 
     // For someone who asks for less motion, the clouds and the snowflakes hang still.
     seconds = if Window.matches_media("(prefers-reduced-motion: reduce)") {

@@ -3,6 +3,7 @@ import ../play
 import ../rules/forecast { days_ahead }
 import ../rules/prospects { settling_at }
 import ../rules/weather { centimeters }
+import ./words { span }
 
 // The hill is white to its foot at this many centimeters.
 const covered_at = 27
@@ -38,9 +39,7 @@ view Day(label: Str, low: Int, high: Int, marks: List<Int>) {
       <polygon class="certain" points={summit(low)}/>
       for i, depth in marks key i { <circle cx="30" cy={level_of(depth)} r="2.4"/> }
     </svg>
-    <strong>
-      if low == high { "{low}" } else { "{low}–{high}" }
-    </strong>
+    <strong>{span(low, high)}</strong>
   </li>
 }
 

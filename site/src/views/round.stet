@@ -3,16 +3,10 @@ import browser
 import ../art/closeup { Closeup }
 import ../art/scene { snowiness_at }
 import ../play
-import ../rules/hawk { Verdict }
 import ../rules/prospects { Prospect, prospects }
 import ./painting { Easel, Painting }
 import ./stage
-
-pub table advice_for(verdict: Verdict) -> Str {
-  :unseen      => "Hidden"
-  :second_look => "Risky"
-  :dive        => "Danger"
-}
+import ./words { advice_for, standing_out }
 
 pub view Round() {
   <section class="panel">
@@ -41,7 +35,7 @@ view Place(prospect: Prospect) {
     </div>
     <div class="advice">
       <strong>{advice_for(@verdict)}</strong>
-      <small>"{@glare} {if @glare == 1 { "stands" } else { "stand" }} out"</small>
+      <small>{standing_out(@glare, @glare)}</small>
     </div>
   </li>
 }

@@ -9,7 +9,7 @@ import ../rules/coat { WhiteCount }
 import ../rules/hawk { verdict_for }
 import ../rules/trial { Range, Stretch, try_coat }
 import ../rules/weather { centimeters }
-import ./round { advice_for }
+import ./words { advice_for, span, standing_out }
 
 data Heading { place: Text, time: Text }
 Heading is fields.Fields
@@ -75,12 +75,10 @@ pub view TrialTable(white: WhiteCount) {
 
 fn exactly(number: Int) -> Range { Range { low: number, high: number } }
 
-fn span(range: Range) -> Text {
-  if range.low == range.high { "{range.low}" } else { "{range.low}–{range.high}" }
-}
-
 view Snow(range: Range) {
-  <p class="snow"><span>"{span(range)} cm"</span><span class="sr-only">" of snow"</span></p>
+  <p class="snow">
+    <span>"{span(range.low, range.high)} cm"</span><span class="sr-only">" of snow"</span>
+  </p>
 }
 
 view Verdicts(glare: Range) {
@@ -93,7 +91,7 @@ view Verdicts(glare: Range) {
       " to "<strong class="outcome-{@worst.name}">{advice_for(@worst)}</strong>
     }
   </p>
-  <p class="glare">"{span(glare)} {if span(glare) == "1" { "stands" } else { "stand" }} out"</p>
+  <p class="glare">{standing_out(glare.low, glare.high)}</p>
 }
 
 view Strip(stretches: List<Stretch>) {

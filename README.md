@@ -292,8 +292,8 @@ So spots 2 to 6 count for patch 4. The ring joins up, so for patch 1 they're 24,
 | views/ | The parts of the page, each with its styles and its page tests |
 | play.stet, hills.stet, sound.stet | The clock, the address and the scores, and the sounds |
 
-The page uses Stet's look, icons, dialog, toasts and tooltips, and extra/data_table for the trial. It
-draws that table's rows itself, to give each a header, and turns the table on its side on a phone,
-since the package's cards showed only one place at a time. The forecast and the round aren't tables,
+The page uses Stet's look, icons, dialog, toasts and tooltips. It leaves extra/data_table, since the
+trial's table has three fixed rows with nothing to sort or search, needs a header for each row, and
+turns on its side on a phone. The forecast and the round aren't tables,
 but a few fixed pictures with captions. It leaves widgets/shortcuts, which hears presses but not
 releases, and the main key here is held. "Take back" has no tooltip, since that covered the meter.

@@ -1,8 +1,7 @@
 /* The columns keep their widths as the slider moves. */
-:global(.trial table) { width: 100%; table-layout: fixed; }
+table { width: 100%; table-layout: fixed; }
 
-:global(.trial table :is(th, td)) {
-  height: auto;
+th, td {
   padding: 0.45rem 0.5rem;
   border: none;
   background: var(--night);
@@ -14,7 +13,14 @@
   white-space: normal;
 }
 
-tr th[scope="row"] { position: static; color: var(--ink); font-weight: 600; }
+/* The table scrolls under its days, except on paper. */
+@media screen {
+  .scroller { position: relative; isolation: isolate; overflow: auto; }
+  thead th { position: sticky; top: 0; z-index: 1; }
+  td { overflow: hidden; text-overflow: ellipsis; }
+}
+
+tbody th { color: var(--ink); font-weight: 600; }
 th small { display: block; font-size: inherit; font-weight: normal; }
 
 .verdicts strong { color: var(--tone); }
@@ -46,12 +52,12 @@ th small { display: block; font-size: inherit; font-weight: normal; }
 
 /* An upright phone draws the same table with the places across and the days down. */
 @media (max-width: 36rem) and (orientation: portrait) {
-  :global(.trial table) { display: grid; grid-template: repeat(6, auto) / min-content repeat(3, minmax(0, 1fr)); }
-  :global(.trial table :is(thead, tbody, tr)) { display: grid; grid-row: 1 / -1; grid-template: subgrid / subgrid; }
-  :global(.trial table tbody) { grid-column: 2 / -1; }
-  :global(.trial table :is(th, td)) { padding: 0.3rem 0.4rem 0.3rem 0; font-size: clamp(0.7rem, 3vw, 0.85rem); }
+  table { display: grid; grid-template: repeat(6, auto) / min-content repeat(3, minmax(0, 1fr)); }
+  thead, tbody, tr { display: grid; grid-row: 1 / -1; grid-template: subgrid / subgrid; }
+  tbody { grid-column: 2 / -1; }
+  th, td { padding: 0.3rem 0.4rem 0.3rem 0; font-size: clamp(0.7rem, 3vw, 0.85rem); }
 
   /* So it's the places that stay in view as it scrolls. */
-  tr th[scope="row"] { position: sticky; top: 0; z-index: 1; }
-  :global(.trial table thead th) { position: static; }
+  tbody th { position: sticky; top: 0; z-index: 1; }
+  thead th { position: static; }
 }

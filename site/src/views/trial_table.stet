@@ -1,8 +1,6 @@
 // The trial's table, which sets her three places against now and each day of the forecast.
 import browser
-import fields
 import icons { Icon }
-import extra/data_table
 import ../play
 import ../rules/calendar { date, day_of }
 import ../rules/coat { WhiteCount }
@@ -11,58 +9,63 @@ import ../rules/trial { Range, Stretch, try_coat }
 import ../rules/weather { centimeters }
 import ./words { advice_for, span, standing_out }
 
-data Heading { place: Text, time: Text }
-Heading is fields.Fields
+const label = "How this coat would do in each place, now and on each forecast day"
 
 pub view TrialTable(white: WhiteCount) {
   var has_more_below = false
+  var box: HTMLElement? = none
   live rows = try_coat(play.autumn, white)
   live lying = centimeters(play.autumn.snow_depth())
   live dates = @rows[0].cells.map(cell => date(day_of(cell.rest)))
-  live columns =
-    (["Place", "Now"] + @dates).map(name => data_table.column(name, name, has_data: false))
-  live headings =
-    @rows.map(row => Heading { place: row.now.place.shelter.title, time: row.time.name })
-  live table = data_table.table(@headings, heading => heading.time, @columns)
 
   // The browser rounds these heights, so the very end may seem to be a pixel away.
-  fn measure(box: HTMLElement) {
-    @has_more_below = F64(box.scroll_height - box.client_height) - box.scroll_top > 1.0
+  fn measure() {
+    scroller = @box else return
+    @has_more_below =
+      F64(scroller.scroll_height - scroller.client_height) - scroller.scroll_top > 1.0
   }
 
   // The window changes the height of the box that scrolls, and the slider that of the table in it.
-  fn watch(box: HTMLElement) {
-    observer = ResizeObserver(_ => measure(box))
-    observer.observe(box)
-    observer.observe(box.query_selector("table") else panic("the box holds a table"))
-    box.on_scroll(_ => measure(box))
-  }
+  fn watch(part: HTMLElement) { ResizeObserver(_ => measure()).observe(part) }
 
-  <data_table.Table
-    table={@table}
-    label="How this coat would do in each place, now and on each forecast day"
-    cards={false}
-    on.mount={watch(element)}
-  >
-    // The package's own rows have no header cell, which a screen reader needs to name the place.
-    view row(stop, heading) {
-      <tr>
-        <th scope="row">{heading.record.place}" "<small>{heading.record.time}</small></th>
-        <td>
-          <Snow range={exactly(@lying)}/>
-          <Verdicts glare={exactly(@rows[stop].now.glare())}/>
-        </td>
-        for cell in @rows[stop].cells key cell.rest {
-          <td>
-            <Snow range={cell.snow}/>
-            <Strip stretches={cell.strip()}/>
-            <Verdicts glare={cell.glare()}/>
-            if cell.white < white { <p class="only">"only {cell.white} by then"</p> }
-          </td>
-        }
-      </tr>
+  <div
+    class="scroller"
+    role="region"
+    tabindex="0"
+    aria-label={label}
+    on.mount={
+      @box = element
+      watch(element)
     }
-  </data_table.Table>
+    on.scroll={measure()}
+  >
+    <table aria-label={label} on.mount={watch(element)}>
+      <thead>
+        <tr>
+          for heading in ["Place", "Now"] + @dates { <th scope="col">{heading}</th> }
+        </tr>
+      </thead>
+      <tbody>
+        for row in @rows key row.time {
+          <tr>
+            <th scope="row">{row.now.place.shelter.title}" "<small>{row.time.name}</small></th>
+            <td>
+              <Snow range={exactly(@lying)}/>
+              <Verdicts glare={exactly(row.now.glare())}/>
+            </td>
+            for cell in row.cells key cell.rest {
+              <td>
+                <Snow range={cell.snow}/>
+                <Strip stretches={cell.strip()}/>
+                <Verdicts glare={cell.glare()}/>
+                if cell.white < white { <p class="only">"only {cell.white} by then"</p> }
+              </td>
+            }
+          </tr>
+        }
+      </tbody>
+    </table>
+  </div>
   if @has_more_below {
     <p class="more" aria-hidden="true">
       <span>"More below"<Icon name={icons.chevron_down}/></span>

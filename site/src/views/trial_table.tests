@@ -123,7 +123,7 @@ test "the columns run out as winter comes" {
   expect tab.count(css("dialog")) == 0
 }
 
-const scroller = ".trial div:has(> table)"
+const scroller = ".scroller"
 
 fn says_more_below(tab: BrowserTab) -> Bool {
   wait(250ms)

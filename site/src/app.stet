@@ -13,7 +13,7 @@ import ./views/ending { Ending }
 import ./views/forecast { Forecast }
 import ./views/molt { MoltBar }
 import ./views/round { Round }
-import ./views/stage { Hill }
+import ./views/stage { Stage }
 import ./views/top_bar { TopBar }
 import ./views/trial { Trial }
 
@@ -48,8 +48,7 @@ claim never uses Scores.add except [hills.record]
 view Page() {
   <main class="game dark" on.keydown={controls.key_down(event)} on.keyup={controls.key_up(event)}>
     <TopBar/>
-    <div class="stage" class.viewing={play.pass_on_show is not none}>
-      <Hill/>
+    <Stage>
       if play.pass_on_show is some(pass) { <cards.Overhead pass={pass}/> }
       match play.phase {
         :ready => <cards.Welcome/>
@@ -57,7 +56,7 @@ view Page() {
         :over => <Ending/>
         :playing => {}
       }
-    </div>
+    </Stage>
     <MoltBar/>
     <aside>
       <Forecast/>

@@ -5,6 +5,7 @@ import ../rules/autumn { Pass }
 import ../rules/calendar { day_count }
 import ./hawk_view { HawkView }
 import ./trial
+import ./veil { Veil }
 
 fn go_on() {
   play.resume()
@@ -15,7 +16,11 @@ pub view Welcome() {
   live summit = play.autumn.season.hillside.summit()
 
   // The card goes in the open sky, on the other side from the summit.
-  <div class="notice" class.on-right={@summit.column < 45}>
+  <div
+    class="notice welcome"
+    class.on-right={@summit.column < 45}
+    class.has-extra-line={hills.is_link_broken or hills.best is not none}
+  >
     <h2>"When should a hare turn white?"</h2>
     <p>
       "Snow will come and go for {day_count} days, and hawks look for fur that doesn't match the ground. "
@@ -46,10 +51,11 @@ pub view BestScore() {
 }
 
 pub view Overhead(pass: Pass) {
-  <div class="veil">
+  <Veil>
     <HawkView pass={pass}>
       <button
         class="small"
+        class.making-way={play.phase == :paused}
         on.click={
           play.end_view()
           go_on()
@@ -58,11 +64,11 @@ pub view Overhead(pass: Pass) {
         "Go on"
       </button>
     </HawkView>
-  </div>
+  </Veil>
 }
 
 pub view Paused() {
-  <div class="notice paused">
+  <div class="notice paused" class.below-view={play.pass_on_show is not none}>
     <h2>"Paused"</h2>
     <button class="primary" autofocus on.click={go_on()}>"Resume"</button>
     <button on.click={play.start_over()}>"Start over"</button>

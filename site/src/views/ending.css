@@ -1,3 +1,4 @@
+/* If she saw the winter in, the hill shows through. */
 .veil.clear { background: none; }
 
 .ending {
@@ -23,12 +24,19 @@ dd { margin: 0; color: var(--tone); font: 600 1.9rem/1.1 var(--font-heading); }
 .hindsight { text-wrap: balance; }
 .row { justify-content: center; }
 
+/* On an upright phone the ending goes below the hill. */
 @media (max-width: 60rem) and (orientation: portrait) {
-  .veil { position: static; grid-template-columns: minmax(0, 1fr); padding: 0; overflow: visible; }
-  .ending { width: 100%; padding: 1rem 0.6rem; border-radius: 0; background: var(--panel); }
+  .veil.behind-ending { position: static; grid-template-columns: minmax(0, 1fr); padding: 0; overflow: visible; }
 
-  /* As the ending takes the focus, the page scrolls far enough for it to clear the molt bar. */
-  .ending { scroll-margin-bottom: 9rem; }
+  .ending {
+    width: 100%;
+    padding: 1rem 0.6rem;
+    border-radius: 0;
+    background: var(--panel);
+
+    /* As the ending takes the focus, the page scrolls far enough for it to clear the molt bar. */
+    scroll-margin-bottom: 9rem;
+  }
 }
 
 /* On a small phone it closes up, to fit above that bar. */

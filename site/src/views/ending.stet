@@ -7,6 +7,7 @@ import ../rules/hindsight { Plan, safest_plan }
 import ../rules/season { hawk_count }
 import ./cards { BestScore }
 import ./chart { Chart }
+import ./veil { Veil }
 
 fn headline(autumn: Autumn) -> Text {
   if autumn.is_caught() { return "Caught on {date(autumn.day())}" }
@@ -31,7 +32,7 @@ pub view Ending() {
   live autumn = play.autumn
   live plan = safest_plan(play.autumn.season)
 
-  <div class="veil" class.clear={not @autumn.is_caught()}>
+  <Veil class="behind-ending" class.clear={not @autumn.is_caught()}>
     // The focus goes to the words and not to a button, which a late press of Space would set off.
     <section class="ending" tabindex="-1" autofocus aria-labelledby="headline">
       <h2 id="headline">{headline(@autumn)}</h2>
@@ -50,5 +51,5 @@ pub view Ending() {
         <button on.click={hills.go_to_another()}>"Another hillside"</button>
       </div>
     </section>
-  </div>
+  </Veil>
 }

@@ -21,7 +21,7 @@ figcaption { margin: 0; color: var(--faint); font-size: 0.85rem; line-height: 1.
 .words { display: flex; flex-direction: column; align-items: start; gap: 0.6rem; }
 
 /* Over the hillside, a story that's too long scrolls by itself, and doesn't push the picture out. */
-:global(.veil) .words { max-height: calc(100cqh - 2 * var(--margin)); }
+:global(.veil) .words { max-height: calc(100cqh - 2 * var(--veil-margin)); }
 :global(.veil) .story { overflow-y: auto; }
 
 /* In a dialog, the picture leaves room for its caption and for "Close". */
@@ -45,6 +45,12 @@ h2 { color: var(--tone); font-size: clamp(1.25rem, 2.8vw, 2.4rem); line-height: 
   font-style: normal;
   white-space: nowrap;
 }
+
+@media (prefers-reduced-motion: no-preference) {
+  :global(.veil) .picture { animation: focus-in 0.5s ease-out; }
+}
+
+@keyframes focus-in { from { scale: 0.55; } }
 
 @media (max-width: 36rem) {
   .words { gap: 0.3rem; font-size: 0.85rem; line-height: 1.3; }

@@ -90,8 +90,14 @@ kbd {
   .molt {
     position: sticky;
     bottom: 0;
-    z-index: 2;
+
+    /* The bar comes before the panels for Tab and a screen reader. It's drawn after them, since it
+       sticks to the window's foot only while its own place is further down. */
     order: 1;
+
+    /* The stage sticks too during a hawk's view, and mustn't cover the button. */
+    z-index: 2;
+
     grid-template: "hare count count" auto "hare meter meter" auto "try back hold" auto / 4.2rem 3.4rem minmax(0, 1fr);
     gap: 0.2rem 0.5rem;
     margin: 0 -0.5rem;

@@ -1,4 +1,4 @@
-// The canvas that shows the hillside.
+// The canvas that shows the hillside, and the stage that holds it and its cards.
 import browser
 import ../art/land
 import ../art/scene { Frame }
@@ -51,7 +51,14 @@ fn animate(canvas: HTMLCanvasElement) {
   }
 }
 
-pub view Hill() {
+pub view Stage(children: view()) {
+  <div class="stage" class.viewing={play.pass_on_show is not none}>
+    <Hill/>
+    children()
+  </div>
+}
+
+view Hill() {
   live place = play.autumn.season.hillside.place_for(play.autumn.rest())
 
   <canvas

@@ -69,8 +69,6 @@ dialog { background: var(--night); color: var(--ink); }
 
 .panel > h2 small { font: 0.78rem var(--font-sans); }
 
-dialog.wide { width: min(50rem, 150dvh, 100% - 1.5rem); max-width: none; }
-
 /* In a small or a large window that's wider than it's tall, the same layout is just scaled. */
 @media (orientation: landscape) and ((max-width: 60rem) or (max-height: 36rem)) {
   :root { font-size: 70%; }

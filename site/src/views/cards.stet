@@ -52,7 +52,7 @@ pub view BestScore() {
 
 pub view Overhead(pass: Pass) {
   <Veil>
-    <HawkView pass={pass}>
+    <HawkView pass={pass} setting={:over_hill}>
       <button
         class="small"
         class.making-way={play.phase == :paused}

@@ -3,7 +3,7 @@ import ../play
 import ../rules/autumn { Pass }
 import ../rules/diary { entry_for }
 import ./hawk_view { HawkView }
-import ./modal { Reading }
+import ./reading { Reading }
 
 pub view Diary() {
   var opened: Pass? = none
@@ -25,7 +25,7 @@ pub view Diary() {
   </section>
   if @opened is some(pass) {
     <Reading aria-label="The hawk's view" on.close={@opened = none}>
-      <HawkView pass={pass}/>
+      <HawkView pass={pass} setting={:in_diary}/>
     </Reading>
   }
 }

@@ -15,19 +15,7 @@ figcaption { margin: 0; color: var(--faint); font-size: 0.85rem; line-height: 1.
   box-shadow: 0 0 0 3px var(--tone), 0 0 50px #000a;
 }
 
-/* Over the hillside, the picture leaves room for its caption. */
-:global(.veil) .picture { max-width: calc(100cqh - 6.5rem); }
-
 .words { display: flex; flex-direction: column; align-items: start; gap: 0.6rem; }
-
-/* Over the hillside, a story that's too long scrolls by itself, and doesn't push the picture out. */
-:global(.veil) .words { max-height: calc(100cqh - 2 * var(--veil-margin)); }
-:global(.veil) .story { overflow-y: auto; }
-
-/* In a dialog, the picture leaves room for its caption and for "Close". */
-:global(dialog) .picture { max-width: calc(100dvh - 12rem); }
-:global(dialog) .hawk-view { margin-bottom: 0.75rem; }
-
 h2 { color: var(--tone); font-size: clamp(1.25rem, 2.8vw, 2.4rem); line-height: 1.05; }
 .story { font: italic 1.15rem/1.4 var(--font-heading); }
 
@@ -46,27 +34,39 @@ h2 { color: var(--tone); font-size: clamp(1.25rem, 2.8vw, 2.4rem); line-height: 
   white-space: nowrap;
 }
 
-@media (prefers-reduced-motion: no-preference) {
-  :global(.veil) .picture { animation: focus-in 0.5s ease-out; }
-}
-
-@keyframes focus-in { from { scale: 0.55; } }
-
 @media (max-width: 36rem) {
   .words { gap: 0.3rem; font-size: 0.85rem; line-height: 1.3; }
   .gauge { gap: 2px; }
   figure { gap: 0.4rem; }
   figcaption { font-size: 0.72rem; }
   .picture { width: 88%; }
-
-  /* Over the hillside there's no room for the story, but it's in the diary. */
-  :global(.veil) .story { display: none; }
-}
-
-@media (max-width: 36rem) and (orientation: portrait) {
-  :global(dialog) .hawk-view { grid-template-columns: 1fr; }
 }
 
 @media (max-width: 22rem) {
   .gauge span { padding-left: 0.1rem; font-size: 0.6rem; }
+}
+
+/* Over the hill, the picture leaves room for its caption. A story that's too long scrolls by itself,
+   and doesn't push the picture out. */
+.over-hill .picture { max-width: calc(100cqh - 6.5rem); }
+.over-hill .words { max-height: calc(100cqh - 2 * var(--veil-margin)); }
+.over-hill .story { overflow-y: auto; }
+
+/* A small hill has no room for the story, but it's in the diary. */
+@media (max-width: 36rem) {
+  .over-hill .story { display: none; }
+}
+
+@media (prefers-reduced-motion: no-preference) {
+  .over-hill .picture { animation: focus-in 0.5s ease-out; }
+}
+
+@keyframes focus-in { from { scale: 0.55; } }
+
+/* In the diary, the picture leaves room for its caption and for "Close". */
+.in-diary { margin-bottom: 0.75rem; }
+.in-diary .picture { max-width: calc(100dvh - 12rem); }
+
+@media (max-width: 36rem) and (orientation: portrait) {
+  .in-diary { grid-template-columns: 1fr; }
 }

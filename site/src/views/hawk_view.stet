@@ -10,7 +10,13 @@ import ../rules/diary { entry_for }
 import ../rules/hawk { glare_for_dive, glare_for_second_look }
 import ./painting { Easel, Painting }
 
-pub view HawkView(pass: Pass, children: view()) {
+// A view lies over the hill as its hawk passes, and can be opened again from the diary.
+pub table Setting | class: Literal {
+  over_hill       | "over-hill"
+  in_diary        | "in-diary"
+}
+
+pub view HawkView(pass: Pass, setting: Setting, children: view()) {
   live entry = entry_for(pass, play.autumn.was_caught_in(pass))
 
   fn paint(easel: Easel) {
@@ -26,7 +32,7 @@ pub view HawkView(pass: Pass, children: view()) {
     picture.draw_for_hawk(easel.pen, easel.scenery)
   }
 
-  <div class="hawk-view outcome-{@entry.outcome.name}">
+  <div class="hawk-view {setting.class} outcome-{@entry.outcome.name}">
     <figure>
       <Painting
         key={pass.rest}

@@ -1,7 +1,7 @@
 // The rules, in the player's words.
 import ../rules/autumn { most_escapes }
 import ../rules/hawk { glare_for_dive, glare_for_second_look }
-import ./modal { Reading }
+import ./reading { Reading }
 
 pub view Help(on.close) {
   <Reading aria-label="How to play" on.close={on.close()}>

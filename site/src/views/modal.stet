@@ -11,12 +11,3 @@ pub view Modal(on.close, children: view(), ...dialog) {
     children()
   </dialog.Dialog>
 }
-
-// Something to read. A browser scrolls to whatever has the focus, so "Close" is always in sight,
-// and the rest opens at its beginning.
-pub view Reading(on.close, children: view(), ...dialog) {
-  <Modal class="wide" on.close={on.close()} ...>
-    children()
-    <footer><button class="primary" autofocus on.click={on.close()}>"Close"</button></footer>
-  </Modal>
-}

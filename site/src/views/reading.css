@@ -1,5 +1,10 @@
-/* The footer takes the place of the dialog's padding, so that no words show below it. */
-:global(dialog.wide) { padding-bottom: 0; }
+.reading {
+  width: min(50rem, 150dvh, 100% - 1.5rem);
+  max-width: none;
+
+  /* The footer takes the place of this padding, so that no words show below it. */
+  padding-bottom: 0;
+}
 
 footer {
   position: sticky;

@@ -281,6 +281,7 @@ test "a press that begins during a hawk's view and outlasts it is worth one patc
   tab.set_frame_rate(every_tick)
   expect shows_hawk(tab)
   tab.key_down("space")
+  expect not says_whitening(tab)
   if each(true, false) { tab.click("Go on") }
   expect becomes_true(3s, () => not shows_hawk(tab))
   tab.key_up("space")

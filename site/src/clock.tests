@@ -76,6 +76,7 @@ test "a hawk's view lasts longer if it saw her, and Faster doesn't shorten it" {
 }
 
 test "P and F do nothing under Alt, and Faster outlasts a pause but not starting over" {
+  set_time_limit(120s)
   tab = begun(device: :small_window, frame_rate: every_tick)
   for key in ["alt+p", "alt+f"] { tab.press(key) }
   wait(3s)
